@@ -1,0 +1,48 @@
+// Days and runs of days. A day is a plain number, so that the prover can do sums on it.
+import json { Json }
+import time { Date }
+
+pub type Day = time.DayNumber
+
+// A period includes both its first day and its last.
+pub data Period { first: Day, last: Day } where first <= last
+pub Period is Json
+
+pub fn Period.days(self) -> Int { @last - @first + 1 }
+
+pub fn Period.has(self, day: Day) -> Bool { @first <= day <= @last }
+
+pub fn Period.overlaps(self, other: Period) -> Bool {
+  @first <= other.last and other.first <= @last
+}
+
+// The days that are in both periods.
+pub fn Period.shared_with(self, other: Period) -> Period? {
+  claim every day: Day {
+    (@has(day) and other.has(day)) == (result is some(shared) and shared.has(day))
+  }
+
+  if not @overlaps(other) { return none }
+  Period { first: max(@first, other.first), last: min(@last, other.last) }
+}
+
+// The same number of days from another start, or none if they'd run off the calendar.
+pub fn Period.starting(self, start: Int) -> Period? {
+  claim if result is some(moved) { moved.first == start and moved.days() == @days() }
+
+  first = try Day.of(start)
+  Period { first, last: try Day.of(first + @days() - 1) }
+}
+
+// Whole calendar months, such as March 15 to April 14. A month from January 31 ends with February.
+pub fn months_from(start: Date, months: Int) -> Period? {
+  next = try start.plus_months(months)
+  last = if next.day < start.day { next } else { try next.plus_days(-1) }
+  between(start, last)
+}
+
+// Returns none if the dates are in the wrong order.
+pub fn between(start: Date, end: Date) -> Period? {
+  (first, last) = (start.day_number(), end.day_number())
+  if first <= last { Period { first, last } } else { none }
+}
