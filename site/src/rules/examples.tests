@@ -1,5 +1,6 @@
 // Short ways for tests to write dates and rights.
 import time { Date }
+import ./ledger { Ledger, License }
 import ./period { Day, Period, between }
 import ./rights { Rights, Territory, Usage }
 
@@ -22,4 +23,18 @@ pub fn exclusive(
 
 pub fn non_exclusive(first: Str, last: Str) -> Rights {
   Rights { ..exclusive(first, last), is_exclusive: false }
+}
+
+pub fn license(client: Str, rights: Rights) -> License {
+  License { id: client, client, rights, fee: 100 }
+}
+
+// The clients are named "0", "1" and so on. Rights that clash with earlier ones are left out.
+pub fn ledger_of(granted: [Rights]) -> Ledger {
+  var ledger = Ledger()
+  for i, rights in granted {
+    ledger.grant(license("{i}", rights)) catch _ { continue }
+  }
+
+  ledger
 }

@@ -1,0 +1,31 @@
+import ./examples { exclusive, ledger_of, license, non_exclusive }
+
+test "a refusal names every clash, and changes nothing" {
+  var ledger = ledger_of([
+    non_exclusive("2027-01-01", "2027-03-31"),
+    exclusive("2027-01-01", "2027-12-31", territory: [:asia]),
+    exclusive("2027-05-01", "2027-05-31"),
+  ])
+
+  clashes: List<License> = [ledger.licenses[0], ledger.licenses[2]]
+  late = license("Late", exclusive("2027-03-01", "2027-06-30"))
+  expect ledger.clashes(late.rights) == clashes
+  expect ledger.grant(late) fails Refusal { .. }
+  expect ledger.licenses.size == 3
+}
+
+test "removing a license frees its rights" {
+  june = exclusive("2027-06-01", "2027-06-30")
+  var ledger = ledger_of([june, exclusive("2027-07-01", "2027-07-31")])
+  expect ledger.remove("0")
+  expect not ledger.remove("0")
+  ledger.grant(license("Next", june))
+  expect ledger.licenses.map(held => held.client) == ["1", "Next"]
+}
+
+test "a saved ledger that was edited to hold a clash can't be read" {
+  june = non_exclusive("2027-06-01", "2027-06-30")
+  saved = json.encode(ledger_of([june, june]))
+  expect json.try_decode<Ledger>(saved) == ledger_of([june, june])
+  expect json.try_decode<Ledger>(saved.replace("false", "true")) is none
+}
