@@ -4,6 +4,9 @@ import time { Date }
 
 pub type Day = time.DayNumber
 
+// December 31, 9999.
+pub const end_of_calendar: Day = 2_932_896
+
 // A period includes both its first day and its last.
 pub data Period { first: Day, last: Day } where first <= last
 pub Period is Json
@@ -29,6 +32,7 @@ pub fn Period.shared_with(self, other: Period) -> Period? {
 // The same number of days from another start, or none if they'd run off the calendar.
 pub fn Period.starting(self, start: Int) -> Period? {
   claim if result is some(moved) { moved.first == start and moved.days() == @days() }
+  claim (result is none) == (Day.of(start) is none or start + (@last - @first) > end_of_calendar)
 
   first = try Day.of(start)
   Period { first, last: try Day.of(first + @days() - 1) }

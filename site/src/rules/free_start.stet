@@ -1,0 +1,42 @@
+// Finding the first day on which a refused request could begin.
+import ./ledger { Ledger }
+import ./period { Day, Period }
+import ./rights { Rights }
+
+// Whether the same request, for the same number of days, could be granted from this start.
+spec fn is_free(ledger: Ledger, request: Rights, start: Day) -> Bool {
+  period = request.period.starting(start) else return false
+  every license in ledger.licenses {
+    not Rights { ..request, period }.clashes_with(license.rights)
+  }
+}
+
+// The earliest free period that begins on `from` or later.
+pub fn earliest_free(ledger: Ledger, request: Rights, from: Day) -> Period? {
+  claim if result is some(found) {
+    found.first >= from
+      and found.days() == request.period.days()
+      and is_free(ledger, request, found.first)
+  }
+
+  claim every start: Day {
+    if start >= from and is_free(ledger, request, start) {
+      result is some(found) and found.first <= start
+    }
+  }
+
+  var candidate: Int = from
+  loop {
+    invariant candidate >= from
+    invariant every start: Day {
+      if from <= start < candidate { not is_free(ledger, request, start) }
+    }
+
+    moved = Rights { ..request, period: try request.period.starting(candidate) }
+    blocker = ledger.licenses.first_where(license => moved.clashes_with(license.rights))
+      else return moved.period
+
+    // Any start up to the blocker's last day would meet it too.
+    candidate = blocker.rights.period.last + 1
+  }
+}
