@@ -1,0 +1,114 @@
+// The questionnaire: which questions are asked, and the request that their answers make.
+import json { Json }
+import time { Date }
+import ./fee { fee_for }
+import ./period { Period, between }
+import ./rights { Placement, PrintRun, Region, Rights, Territory, Usage, Use }
+
+pub table Question | label: Str    | prompt: Str {
+  use              | "Use"         | "How will the picture be used?"
+  print_run        | "Print run"   | "How large is the print run?"
+  placement        | "Placement"   | "Where will the ad appear?"
+  territory        | "Territory"   | "Where in the world?"
+  dates            | "Dates"       | "For which dates?"
+  exclusivity      | "Exclusivity" | "Do they want it to themselves?"
+}
+
+// An abandoned branch keeps its answer, which is there again if she goes back to it.
+pub data Answers {
+  use: Use? = none,
+  print_run: PrintRun? = none,
+  placement: Placement? = none,
+  regions: List<Region> = [],
+  first_day: Date? = none,
+  last_day: Date? = none,
+  is_exclusive: Bool? = none,
+}
+
+pub Answers is Json
+
+pub type DateProblem = missing | short_year | backwards
+
+// The questions on the current branch, in the order in which they're asked.
+pub fn Answers.questions(self) -> List<Question> {
+  match @use {
+    none => [:use, :territory, :dates, :exclusivity]
+    some(:editorial) => [:use, :print_run, :territory, :dates, :exclusivity]
+    some(:advertising) => [:use, :placement, :territory, :dates, :exclusivity]
+  }
+}
+
+pub fn Answers.has_answered(self, question: Question) -> Bool {
+  match question {
+    :use => @use is not none
+    :print_run => @print_run is not none
+    :placement => @placement is not none
+    :territory => not @regions.is_empty()
+    :dates => @period() is not none
+    :exclusivity => @is_exclusive is not none
+  }
+}
+
+pub fn Answers.next_question(self) -> Question? {
+  // There's no dead end: either a question is left, or the request is complete.
+  claim (result is none) == (@request() is not none)
+
+  @questions().first_where(question => not @has_answered(question))
+}
+
+pub fn Answers.usage(self) -> Usage? {
+  match try @use {
+    :editorial => Usage.editorial(try @print_run)
+    :advertising => Usage.advertising(try @placement)
+  }
+}
+
+pub fn Answers.date_problem(self) -> DateProblem? {
+  (some(first), some(last)) = (@first_day, @last_day) else return :missing
+
+  // A date field reads a half-typed 2027 as the year 2, 20 or 202.
+  if first.year < 1000 or last.year < 1000 { return :short_year }
+  if last < first { :backwards } else { none }
+}
+
+pub fn Answers.period(self) -> Period? {
+  if @date_problem() is not none { return none }
+  between(try @first_day, try @last_day)
+}
+
+pub fn Answers.request(self) -> Rights? {
+  Rights {
+    usage: try @usage(),
+    territory: try Territory.of(@regions),
+    period: try @period(),
+    is_exclusive: try @is_exclusive,
+  }
+}
+
+pub fn Answers.set_region(edit self, region: Region, is_chosen: Bool) {
+  @regions.retain(other => other != region)
+  if is_chosen { @regions.push(region) }
+}
+
+pub fn Answers.set_period(edit self, period: Period) {
+  claim identical(self, Answers { ..old self, first_day: @first_day, last_day: @last_day })
+
+  @first_day = Date.from_day_number(period.first)
+  @last_day = Date.from_day_number(period.last)
+}
+
+// Whatever was answered on the other branch, the request and its fee are the same.
+pub proof fn abandoned_answers_never_count(
+  answers: Answers,
+  print_run: PrintRun?,
+  placement: Placement?,
+) {
+  spec changed = if answers.use == :editorial {
+    Answers { ..answers, placement }
+  } else {
+    Answers { ..answers, print_run }
+  }
+
+  claim changed.request() == answers.request()
+  claim changed.request().map(fee_for) == answers.request().map(fee_for)
+}
