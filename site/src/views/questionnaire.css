@@ -1,0 +1,27 @@
+ol { margin: 0; padding: 0; list-style: none }
+
+.step {
+  display: grid;
+  grid-template-columns: 1rem 4.6rem minmax(0, 1fr) auto;
+  gap: 0.5rem;
+  align-items: baseline;
+  margin: 0;
+  padding-block: 0.5rem;
+  border-top: 1px solid var(--rule);
+  font-size: 0.87rem;
+}
+
+.step.open { padding-block: 0.9rem 1.2rem }
+.step-number { color: var(--soft-ink); font: italic 1rem var(--font-serif) }
+.open .step-number { color: var(--red); font-size: 1.35rem }
+.topic { color: var(--soft-ink) }
+.answer { font-weight: 600 }
+
+.asking { grid-column: 2 / -1; display: grid; gap: 0.75rem }
+h3 { margin: 0; font: 700 1.35rem / 1.2 var(--font-serif) }
+
+@media (prefers-reduced-motion: no-preference) {
+  .asking { animation: arrive 0.25s ease-out }
+}
+
+@keyframes arrive { from { opacity: 0 } }

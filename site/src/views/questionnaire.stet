@@ -1,0 +1,56 @@
+// The list of questions. One is open at a time, and each that's answered folds into a line.
+import ../rules/answers { Answers, Question }
+import ../rules/wording
+import ../state/form
+import ./questions { QuestionBody }
+
+pub view Questionnaire() {
+  <section aria-label="The request">
+    <header class="section-head">
+      <h2 class="kicker">"The request"</h2>
+      if form.answers != Answers {} {
+        <button class="link" on.click={form.start_over()}>"Start over"</button>
+      }
+    </header>
+    <ol>
+      for i, question in form.answers.questions() key question {
+        <Step number={i + 1} question={question}/>
+      }
+    </ol>
+  </section>
+}
+
+view Step(number: Int, question: Question) {
+  <li class="step" class.open={form.open == question}>
+    <span class="step-number" aria-hidden="true">"{number}"</span>
+    if form.open == question {
+      <div class="asking" role="group" aria-labelledby="question">
+        <h3 id="question" tabindex="-1">{question.prompt}</h3>
+        <QuestionBody question={question}/>
+      </div>
+    } else {
+      <span class="topic">{question.label}</span>
+      if answer_text(form.answers, question) is some(answer) {
+        <span class="answer">{answer}</span>
+        <button
+          class="link"
+          aria-label="Change {question.label.lower_ascii()}"
+          on.click={form.ask(question)}
+        >
+          "Change"
+        </button>
+      }
+    }
+  </li>
+}
+
+fn answer_text(answers: Answers, question: Question) -> Text? {
+  if not answers.has_answered(question) { return none }
+  match question {
+    :use => "{(try answers.use).label}"
+    :print_run | :placement => wording.usage_label(try answers.usage())
+    :territory => wording.territory_label(answers.regions)
+    :dates => wording.date_range(try answers.period())
+    :exclusivity => wording.exclusivity_label(try answers.is_exclusive)
+  }
+}

@@ -1,0 +1,29 @@
+// Steps that the page tests share. Their clock starts on March 1, 2027.
+import test_tabs { BrowserTab, css, open_tab }
+
+// Asks for billboards in the US & Canada, and stops with the dates question open.
+pub fn open_at_dates() -> BrowserTab {
+  tab = open_tab("/")
+  for control in ["Advertising", "Billboards and transit", "US & Canada", "Continue"] {
+    tab.click(control)
+  }
+
+  tab
+}
+
+pub fn ask_for_billboards(first: Str, last: Str, exclusivity: Str = "Non-exclusive") -> BrowserTab {
+  tab = open_at_dates()
+  tab.type("First day", first)
+  tab.type("Last day", last)
+  tab.click("Continue")
+  tab.click(exclusivity)
+  tab
+}
+
+pub fn toggle_regions(tab: BrowserTab, regions: [Str]) {
+  tab.click("Change territory")
+  for region in regions { tab.click(region) }
+  tab.click("Continue")
+}
+
+pub fn answers_shown(tab: BrowserTab) -> List<Text> { tab.texts(css(".answer")) }
