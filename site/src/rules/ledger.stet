@@ -6,7 +6,7 @@ import ./rights { Region, Rights, Use }
 // The fee is in whole dollars, as it was agreed.
 pub data License { key id: Text, client: Text, rights: Rights, fee: Int }
 
-pub data Refusal { clashes: List<License> }
+pub data Taken { clashes: List<License> }
 
 // No two licenses clash. Other files can't write the list, so only the functions here have to keep
 // that true.
@@ -40,7 +40,7 @@ pub fn Ledger.grant(edit self, license: License) {
   claim if fails { identical(self, old self) } else { @licenses == old @licenses + [license] }
 
   clashes = @clashes(license.rights)
-  if not clashes.is_empty() { fail Refusal { clashes } }
+  if not clashes.is_empty() { fail Taken { clashes } }
   @licenses.push(license)
 }
 

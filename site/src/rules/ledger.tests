@@ -10,7 +10,7 @@ test "a refusal names every clash, and changes nothing" {
   clashes: List<License> = [ledger.licenses[0], ledger.licenses[2]]
   late = license("Late", exclusive("2027-03-01", "2027-06-30"))
   expect ledger.clashes(late.rights) == clashes
-  expect ledger.grant(late) fails Refusal { .. }
+  expect ledger.grant(late) fails Taken { .. }
   expect ledger.licenses.size == 3
 }
 

@@ -1,0 +1,39 @@
+// The answer to a complete request: a fee, or a refusal with the dates that would work.
+import ./fee { Fee, fee_for }
+import ./free_start { earliest_free }
+import ./ledger { Ledger, License }
+import ./period { Day, Period }
+import ./rights { Rights }
+
+// `later` is the earliest free period from the start that was asked for. `sooner` is the earliest
+// from today, if that begins before the request does.
+pub data Refusal { clashes: List<License>, later: Period?, sooner: Period? }
+
+pub type Verdict = quoted(Fee) | refused(Refusal)
+
+pub fn decide(ledger: Ledger, request: Rights, today: Day) -> Verdict {
+  claim (result is :refused(_)) == any held in ledger.licenses { request.clashes_with(held.rights) }
+  claim if result is :quoted(fee) { fee == fee_for(request) }
+  claim if result is :refused(refusal) {
+    refusal.clashes == ledger.clashes(request)
+      and refusal.later == earliest_free(ledger, request, request.period.first)
+  }
+
+  clashes = ledger.clashes(request)
+  if clashes.is_empty() { return :quoted(fee_for(request)) }
+  later = earliest_free(ledger, request, request.period.first)
+  :refused(Refusal { clashes, later, sooner: free_before(ledger, request, today) })
+}
+
+fn free_before(ledger: Ledger, request: Rights, today: Day) -> Period? {
+  period = try earliest_free(ledger, request, today)
+  if period.first < request.period.first { period } else { none }
+}
+
+// She never offers a client other dates, only to have to refuse those too.
+pub proof fn offered_dates_are_quoted(ledger: Ledger, request: Rights, today: Day, period: Period) {
+  claim if decide(ledger, request, today) is :refused(refusal)
+      and (refusal.later == period or refusal.sooner == period) {
+    decide(ledger, Rights { ..request, period }, today) == :quoted(fee_for(request))
+  }
+}

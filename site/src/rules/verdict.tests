@@ -1,0 +1,24 @@
+import ./examples { date, dates, day, exclusive }
+import ./samples { sample_ledger }
+
+// In the US & Canada, Halden holds January to August 2027, and Aster January to June 2028.
+fn verdict_on(first: Str, last: Str) -> Verdict {
+  request = exclusive(first, last, territory: [:north_america])
+  decide(sample_ledger(date("2027-03-10")), request, day("2027-03-10"))
+}
+
+test "a request that fills the gap between two exclusives is quoted" {
+  expect verdict_on("2027-09-01", "2027-12-31") is :quoted(fee) and fee.total == 2250
+}
+
+test "one more day has to wait for both to end" {
+  :refused(refusal) = verdict_on("2027-08-31", "2027-12-31") else panic("it was quoted")
+  expect refusal.clashes.map(license => license.client) == ["Halden Outdoor"]
+  expect refusal.later == dates("2028-07-01", "2028-10-31") and refusal.sooner is none
+}
+
+test "a gap before the dates that were asked for is offered too" {
+  :refused(refusal) = verdict_on("2028-02-01", "2028-02-10") else panic("it was quoted")
+  expect refusal.later == dates("2028-07-01", "2028-07-10")
+  expect refusal.sooner == dates("2027-09-01", "2027-09-10")
+}
