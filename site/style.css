@@ -56,6 +56,7 @@ body { background: var(--paper) }
 }
 
 .hint { margin: 0; color: var(--soft-ink); font-size: 0.8rem }
+.prose { margin: 0; font: 1.05rem / 1.45 var(--font-serif); overflow-wrap: anywhere }
 
 button.link {
   color: var(--soft-ink);

@@ -1,0 +1,19 @@
+#outcome { margin-top: 0.75rem }
+.refused { border-color: var(--red); color: var(--red) }
+h3.kicker { margin-block: 1.25rem 0.35rem }
+
+dl { display: block; margin: 0 }
+dl > div { display: flex; align-items: baseline; justify-content: space-between; gap: 1rem }
+dt, dd { margin: 0; color: var(--ink) }
+dd { font-variant-numeric: lining-nums tabular-nums }
+
+.fee-line { padding-block: 0.35rem; border-top: 1px solid var(--rule); font-size: 0.87rem }
+.fee-line dt { font-weight: 400 }
+.fee-line .hint { margin-inline-start: 0.25rem }
+.total { padding-top: 0.4rem; border-top: 1px solid var(--ink) }
+.total dt { font: 700 1.1rem var(--font-serif) }
+.figure { margin: 0; font: 700 2.1rem / 1.15 var(--font-serif); font-variant-numeric: lining-nums }
+
+.clash-reason { margin-bottom: 0.5rem }
+.sooner { margin-top: 1.25rem }
+.actions { display: flex; flex-wrap: wrap; gap: 0.5rem; margin-top: 0.9rem }

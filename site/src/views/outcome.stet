@@ -1,0 +1,89 @@
+// How the questionnaire ends: with a fee and its terms, or with a refusal.
+import ../rules/fee { Fee }
+import ../rules/ledger { License }
+import ../rules/period { Period }
+import ../rules/quote
+import ../rules/rights { Rights }
+import ../rules/verdict { Refusal, decide }
+import ../rules/wording { date_range, day_count, dollars, long_date }
+import ../state/book
+import ../state/form
+import ../state/today
+import ./terms { CopyButton, Terms }
+
+pub view Outcome() {
+  request = form.answers.request() else return
+
+  <section id="outcome" tabindex="-1" aria-labelledby="verdict">
+    match decide(book.ledger, request, today.date.day_number()) {
+      :quoted(fee) => <Quote request={request} fee={fee}/>
+      :refused(refusal) => <Refused request={request} refusal={refusal}/>
+    }
+  </section>
+}
+
+view Quote(request: Rights, fee: Fee) {
+  <header class="section-head"><h2 id="verdict" class="kicker">"Free to license"</h2></header>
+  <dl>
+    for i, line in quote.lines(request, fee) key i {
+      <div class="fee-line">
+        <dt>"{line.label} " <span class="hint">{line.rate}</span></dt>
+        <dd>{dollars(line.amount)}</dd>
+      </div>
+    }
+    <div class="total"><dt>"Fee"</dt><dd class="figure">{dollars(fee.total)}</dd></div>
+  </dl>
+  <p class="hint">"Each percentage is of all the lines above it."</p>
+  <h3 class="kicker">"The terms"</h3>
+  <Terms rights={request} total={fee.total}/>
+  <div class="actions">
+    <CopyButton label="Copy the quote" text={quote.as_text(request, fee)}/>
+  </div>
+}
+
+view Refused(request: Rights, refusal: Refusal) {
+  <header class="section-head refused">
+    <h2 id="verdict" class="kicker">"Refused for these dates"</h2>
+  </header>
+  for license in refusal.clashes { <Clash request={request} license={license}/> }
+  if refusal.later is some(later) {
+    <h3 class="kicker">
+      if refusal.sooner is none { "Earliest free start" } else { "Next free start" }
+    </h3>
+    <p class="figure free-start">{long_date(later.first)}</p>
+    <p class="hint">"The same {day_count(later)} would end on {long_date(later.last)}."</p>
+    <div class="actions">
+      <button class="primary" on.click={move_to(later)}>"Quote from that day"</button>
+    </div>
+  } else {
+    <p class="prose">"No later start is free."</p>
+  }
+  if refusal.sooner is some(sooner) {
+    <p class="prose sooner">
+      "If they can begin sooner than they asked, the earliest free start is "
+      <strong>{long_date(sooner.first)}</strong> "."
+    </p>
+    <div class="actions">
+      <button on.click={move_to(sooner)}>"Quote from the sooner day"</button>
+    </div>
+  }
+}
+
+view Clash(request: Rights, license: License) {
+  held = license.rights
+  shared = held.period.shared_with(request.period) else panic("a clash shares a day")
+  regions = wording.territory_in_prose(held.territory.filter(it => request.territory.has(it)))
+  kind = wording.exclusivity_label(held.is_exclusive).lower_ascii()
+
+  <p class="prose clash-reason">
+    <strong>{license.client}</strong>
+    " holds {kind} {held.use().name} rights in {regions} for {day_count(shared)} of this request"
+    " ({date_range(shared)})"
+    if held.is_exclusive { "." } else { ", so it can't be exclusive." }
+  </p>
+}
+
+fn move_to(period: Period) {
+  form.set_period(period)
+  form.advance()
+}

@@ -1,0 +1,90 @@
+import test_tabs { css }
+import ./steps { answers_shown, ask_for_billboards, toggle_regions }
+
+with test_tabs
+
+test "a free request ends with an itemized fee and its terms" {
+  tab = ask_for_billboards("2027-09-01", "2027-11-30", exclusivity: "Exclusive")
+  toggle_regions(tab, ["Latin America"])
+  expect tab.is_focused(css("#outcome"))
+  expect tab.texts(css("#outcome dl > div")) == [
+    "Billboards and transit base rate $2,600",
+    "2 regions +20% $520",
+    "Up to 3 months +25% $780",
+    "Exclusive +100% $3,900",
+    "Fee $7,800",
+  ]
+  expect tab.texts(css(".terms")) == [
+    [
+      "You may use “Murmuration” to advertise on billboards and transit.",
+      "The license covers the US & Canada and Latin America.",
+      "It runs for 91 days, from September 1, 2027 through November 30, 2027.",
+      "It's exclusive, so nobody else gets advertising use in that territory on those days.",
+      "The fee is $7,800, and the photographer keeps the copyright.",
+    ].join(" "),
+  ]
+}
+
+test "an abandoned placement is left out of the quote, and is there again if she goes back" {
+  tab = ask_for_billboards("2027-09-01", "2027-11-30")
+  for control in ["Change use", "Editorial"] { tab.click(control) }
+  expect tab.count(css("#outcome")) == 0
+  tab.click("Up to 100,000 copies")
+  tab.click("Copy the quote")
+  expect tab.copied() == """
+    License quote for “Murmuration”
+
+    Up to 100,000 copies (base rate): $320
+    1 region (included): $0
+    Up to 3 months (+25%): $80
+    Non-exclusive (included): $0
+    Total: $400
+
+    You may use “Murmuration” editorially, in a print run of up to 100,000 copies.
+    The license covers the US & Canada.
+    It runs for 91 days, from September 1, 2027 through November 30, 2027.
+    It isn't exclusive, so others may use the picture too.
+    The fee is $400, and the photographer keeps the copyright.
+    """
+
+  for control in ["Change use", "Advertising"] { tab.click(control) }
+  expect tab.texts(css(".total")) == ["Fee $3,250"]
+}
+
+test "a refusal names the clash, keeps her answers and offers the earliest free start" {
+  tab = ask_for_billboards("2027-08-20", "2027-09-18")
+  expect tab.texts(css(".clash-reason")) == [
+    "Halden Outdoor holds exclusive advertising rights in the US & Canada"
+      + " for 12 days of this request (Aug 20 – Aug 31, 2027).",
+  ]
+  expect answers_shown(tab) == [
+    "Advertising",
+    "Billboards and transit",
+    "US & Canada",
+    "Aug 20 – Sep 18, 2027",
+    "Non-exclusive",
+  ]
+  expect tab.texts(css(".free-start")) == ["September 1, 2027"] and tab.count(css(".total")) == 0
+  expect tab.is_visible("The same 30 days would end on September 30, 2027.")
+  tab.click("Quote from that day")
+  expect answers_shown(tab)[3] == "Sep 1 – Sep 30, 2027"
+  expect tab.texts(css(".total")) == ["Fee $2,600"]
+}
+
+test "an exclusive request is refused by a non-exclusive license too, and each clash is named" {
+  tab = ask_for_billboards("2027-08-20", "2027-09-18", exclusivity: "Exclusive")
+  toggle_regions(tab, ["Mainland Europe"])
+  expect tab.texts(css(".clash-reason strong")) == ["Halden Outdoor", "Tidewater Bank"]
+  expect tab.texts(css(".clash-reason"))[1]
+    == "Tidewater Bank holds non-exclusive advertising rights in mainland Europe"
+      + " for 30 days of this request (Aug 20 – Sep 18, 2027), so it can't be exclusive."
+  expect tab.texts(css(".free-start")) == ["July 1, 2028"]
+}
+
+test "a free start before the one that was asked for can be taken instead" {
+  tab = ask_for_billboards("2028-02-01", "2028-02-10")
+  expect tab.texts(css(".free-start")) == ["July 1, 2028"]
+  expect tab.texts(css(".sooner strong")) == ["September 1, 2027"]
+  tab.click("Quote from the sooner day")
+  expect answers_shown(tab)[3] == "Sep 1 – Sep 10, 2027" and tab.is_visible("Free to license")
+}
