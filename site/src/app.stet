@@ -1,4 +1,5 @@
 import widgets/toasts
+import ./chart/timeline { Timeline }
 import ./views/outcome { Outcome }
 import ./views/questionnaire { Questionnaire }
 
@@ -10,6 +11,7 @@ view Page() {
         <Questionnaire/>
         <Outcome/>
       </div>
+      <Timeline/>
     </div>
     <toasts.ToastList/>
   </main>

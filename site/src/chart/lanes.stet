@@ -1,0 +1,43 @@
+// The granted licenses, in a lane for each use.
+import ../rules/ledger { License }
+import ../rules/rights { Use }
+import ../rules/wording { date_range, exclusivity_label, territory_label }
+import ../state/book
+import ./marks { Bar, Caption }
+import ./scale { Scale }
+
+pub view Lane(scale: Scale, use: Use) {
+  live licenses = book.ledger.licenses
+    .filter(it => it.rights.use() == use and it.rights.period.overlaps(scale.shown))
+    .sorted_by(it => it.rights.period.first)
+
+  <div class="lane {use.name}">
+    <header>
+      <h3 class="kicker">{use.label}</h3>
+      if @licenses.is_empty() { <p>"Nothing is granted for these dates."</p> }
+    </header>
+    <ul>
+      for license in @licenses { <LicenseRow scale={scale} license={license}/> }
+    </ul>
+  </div>
+}
+
+view LicenseRow(scale: Scale, license: License) {
+  held = license.rights
+
+  <li class="license">
+    <Caption scale={scale} period={held.period}>
+      <strong>{license.client}</strong>
+      <span class="hint">" {territory_label(held.territory)} · {date_range(held.period)}"</span>
+    </Caption>
+    <div class="track">
+      <Bar
+        scale={scale}
+        period={held.period}
+        is_exclusive={held.is_exclusive}
+        role="img"
+        aria-label={exclusivity_label(held.is_exclusive)}
+      />
+    </div>
+  </li>
+}

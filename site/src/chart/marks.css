@@ -1,0 +1,26 @@
+.tick, .today { position: absolute; inset-block: 0; color: var(--soft-ink); font-size: 0.75rem }
+.tick { top: -0.3rem; border-left: 1px solid color-mix(in srgb, var(--rule) 60%, transparent) }
+.tick span, .today span { position: absolute; translate: -50%; white-space: nowrap }
+.tick span { bottom: 100% }
+.tick.year { border-color: var(--rule); color: var(--ink); font-weight: 700 }
+.today { bottom: -0.3rem; border-left: 1px dotted var(--soft-ink) }
+.today span { top: 100% }
+
+.caption { position: relative; display: flex }
+.caption p { flex: none; max-width: 100%; margin: 0 0 0.15rem; font-size: 0.8rem; line-height: 1.3; overflow-wrap: anywhere }
+
+/* A row sets --mark to the color of its bar. */
+.bar, .swatch { border: 1px solid var(--mark, var(--ink)); background: var(--paper) }
+.bar { position: absolute; inset-block: 0; min-width: 3px }
+.solid { background: var(--mark, var(--ink)) }
+
+/* A bar that goes on past the edge of the chart fades out there. */
+.cut-start { --fade-start: 1.5rem }
+.cut-end { --fade-end: 1.5rem }
+.cut-start, .cut-end {
+  mask: linear-gradient(90deg, #0002, #000 var(--fade-start, 0px) calc(100% - var(--fade-end, 0px)), #0002);
+}
+
+.legend { display: flex; flex-wrap: wrap; gap: 0.1rem 1rem; margin: 0; padding: 0; list-style: none }
+.legend li { display: flex; align-items: center; gap: 0.35rem; margin: 0; color: var(--soft-ink); font-size: 0.75rem }
+.swatch { width: 1.3rem; height: 0.6rem }
