@@ -9,7 +9,7 @@
   --soft-ink: light-dark(#68615a, #a9a196);
   --rule: light-dark(#ddd6ca, #38342f);
   --red: light-dark(#c4301c, #ff7a5e);
-  --wash: color-mix(in srgb, var(--red) 8%, transparent);
+  --wash: color-mix(in srgb, var(--red) 6%, transparent);
 
   --background: var(--paper);
   --foreground: var(--ink);
@@ -32,11 +32,11 @@ body { background: var(--paper) }
   padding: 1.5rem clamp(1rem, 3.5vw, 3rem) 4rem;
 }
 
-.desk {
-  display: grid;
-  grid-template-columns: 23.5rem minmax(0, 1fr);
-  gap: 2.5rem 3rem;
-  align-items: start;
+.desk { display: grid; grid-template-columns: minmax(0, 1fr); gap: 1.5rem; align-items: start }
+
+@media (min-width: 58rem) {
+  .desk { grid-template: auto 1fr / 23.5rem minmax(0, 1fr); gap: 0.75rem 3rem }
+  .desk > figure { position: sticky; top: 1rem; grid-area: 1 / 2 / 3 }
 }
 
 .kicker {
@@ -63,8 +63,4 @@ button.link {
   font-size: 0.8rem;
   text-decoration: underline;
   text-underline-offset: 0.2em;
-}
-
-@media (max-width: 58rem) {
-  .desk { grid-template-columns: minmax(0, 1fr) }
 }

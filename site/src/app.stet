@@ -7,11 +7,9 @@ view Page() {
   <main class="sheet">
     <h1>"Photo License Quote"</h1>
     <div class="desk">
-      <div>
-        <Questionnaire/>
-        <Outcome/>
-      </div>
+      <Questionnaire/>
       <Timeline/>
+      <Outcome/>
     </div>
     <toasts.ToastList/>
   </main>

@@ -3,7 +3,10 @@ import ../rules/ledger { License }
 import ../rules/rights { Use }
 import ../rules/wording { date_range, exclusivity_label, territory_label }
 import ../state/book
-import ./marks { Bar, Caption }
+import ../state/form
+import ../state/today
+import ./commentary
+import ./marks { Annotation, Band, Bar, Caption }
 import ./scale { Scale }
 
 pub view Lane(scale: Scale, use: Use) {
@@ -14,7 +17,11 @@ pub view Lane(scale: Scale, use: Use) {
   <div class="lane {use.name}">
     <header>
       <h3 class="kicker">{use.label}</h3>
-      if @licenses.is_empty() { <p>"Nothing is granted for these dates."</p> }
+      if @licenses.is_empty() {
+        <p>"Nothing is granted for these dates."</p>
+      } else if form.answers.use is some(asked) and asked != use {
+        <p>"Another use, so none of these can clash."</p>
+      }
     </header>
     <ul>
       for license in @licenses { <LicenseRow scale={scale} license={license}/> }
@@ -25,7 +32,13 @@ pub view Lane(scale: Scale, use: Use) {
 view LicenseRow(scale: Scale, license: License) {
   held = license.rights
 
-  <li class="license">
+  standing = commentary.standing(form.answers, held)
+
+  <li
+    class="license"
+    class.ruled-out={standing.is_ruled_out()}
+    class.clashing={standing is :clashes(_)}
+  >
     <Caption scale={scale} period={held.period}>
       <strong>{license.client}</strong>
       <span class="hint">" {territory_label(held.territory)} · {date_range(held.period)}"</span>
@@ -38,6 +51,10 @@ view LicenseRow(scale: Scale, license: License) {
         role="img"
         aria-label={exclusivity_label(held.is_exclusive)}
       />
+      if standing is :clashes(days) { <Band class="clash" scale={scale} period={days}/> }
     </div>
+    if commentary.note_on(form.answers, held, today.date.day_number()) is some(note) {
+      <Annotation scale={scale} note={note}/>
+    }
   </li>
 }

@@ -1,6 +1,7 @@
 // The marks that the chart is drawn with. They're placed by percentages and are ordinary elements,
 // so their words keep their size and wrap on a narrow screen.
 import ../rules/period { Day, Period }
+import ./commentary { Note }
 import ./scale { Scale }
 
 pub view Axis(scale: Scale, today: Day) {
@@ -37,9 +38,27 @@ pub view Bar(scale: Scale, period: Period, is_exclusive: Bool, ...div) {
   ></div>
 }
 
+// A tint over some days, as tall as whatever it's in.
+pub view Band(scale: Scale, period: Period, ...div) {
+  extent = scale.extent(period) else return
+  <div class="band" style.left="{extent.left}%" style.width="{extent.width}%" ...></div>
+}
+
+// A note hangs from a leader line, and is written toward the side that has more room.
+pub view Annotation(scale: Scale, note: Note) {
+  across = scale.percent(note.day).clamp(0.0, 100.0)
+
+  if across <= 55.0 {
+    <p class="note rightward" style.margin-left="{across}%">{note.text}</p>
+  } else {
+    <p class="note leftward" style.margin-right="{100.0 - across}%">{note.text}</p>
+  }
+}
+
 pub view Legend() {
   <ul class="legend" aria-label="Key">
     <li><span class="swatch solid"></span>"Exclusive"</li>
     <li><span class="swatch"></span>"Non-exclusive"</li>
+    <li><span class="swatch clash"></span>"Clash"</li>
   </ul>
 }

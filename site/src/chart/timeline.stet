@@ -1,13 +1,26 @@
 // The chart as a whole.
+import ../rules/period { Period }
 import ../rules/rights { Use }
+import ../rules/verdict { decide }
 import ../state/book
+import ../state/form
 import ../state/today
+import ./commentary { headline }
 import ./lanes { Lane }
-import ./marks { Axis, Legend }
+import ./marks { Axis, Band, Legend }
+import ./request { RequestLane }
 import ./scale { scale_for }
 
+// The free periods to draw under a request that's refused.
+fn free_periods() -> List<Period> {
+  request = form.answers.request() else return []
+  :refused(refusal) = decide(book.ledger, request, today.date.day_number()) else return []
+  [refusal.sooner, refusal.later].filter_map(it => it)
+}
+
 pub view Timeline() {
-  live scale = scale_for(today.date, [])
+  live offers = free_periods()
+  live scale = scale_for(today.date, [form.answers.period()].filter_map(it => it) + @offers)
   live out_of_view = book.ledger.licenses.count(it => not it.rights.period.overlaps(@scale.shown))
 
   <figure aria-label="Timeline of rights">
@@ -15,9 +28,17 @@ pub view Timeline() {
       <h2 class="kicker">"Who holds what, and when"</h2>
       <Legend/>
     </header>
+    <p class="headline" aria-live="polite">{headline(form.answers, book.ledger)}</p>
     <div id="plot">
       <Axis scale={@scale} today={today.date.day_number()}/>
-      for use in Use.all { <Lane scale={@scale} use={use}/> }
+      if form.answers.period() is some(period) {
+        <Band class="requested" scale={@scale} period={period}/>
+      }
+      <RequestLane scale={@scale} offers={@offers}/>
+      // The lane that the request could clash in goes next to it.
+      for use in Use.all.sorted_by(it => form.answers.use != it) {
+        <Lane scale={@scale} use={use}/>
+      }
     </div>
     <figcaption class="hint">
       "A request clashes with a license when they share a use, a region and a day, and either one "

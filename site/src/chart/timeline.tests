@@ -1,6 +1,7 @@
 import test_tabs { BrowserTab, css, open_tab }
 import ../rules/examples { dates, day }
 import ../rules/period { Period }
+import ../views/steps { ask_for_billboards, open_at_dates, toggle_regions }
 
 with test_tabs
 
@@ -29,4 +30,54 @@ test "each license is drawn in its lane, across its own dates" {
     == [dates("2027-02-01", "2027-07-31"), dates("2028-06-01", "2028-08-31")]
   expect drawn(tab, ".bar:not(.solid)")
     == [dates("2027-08-01", "2028-04-30"), dates("2027-06-01", "2028-02-29")]
+}
+
+test "a refused request is drawn over the licenses, with its clashes and the free dates" {
+  tab = ask_for_billboards("2027-08-20", "2028-01-25")
+  expect drawn(tab, ".request .bar:not(.solid)") == [dates("2027-08-20", "2028-01-25")]
+  expect drawn(tab, ".requested") == [dates("2027-08-20", "2028-01-25")]
+  expect drawn(tab, ".band.clash")
+    == [dates("2027-08-20", "2027-08-31"), dates("2028-01-01", "2028-01-25")]
+  expect drawn(tab, ".offer .bar") == [dates("2028-07-01", "2028-12-06")]
+  expect tab.texts(css(".request-lane .caption"))
+    == ["This request 159 days · Aug 20, 2027 – Jan 25, 2028", "It would fit from Jul 1, 2028"]
+  expect tab.texts(css(".headline, .note")) == [
+    "The request runs into Halden Outdoor and Aster Airlines",
+    "Clashes for 12 days in the US & Canada",
+    "Same days, but another territory",
+    "Clashes for 25 days in the US & Canada",
+  ]
+}
+
+test "each answer narrows down the licenses that could be in the way" {
+  tab = open_tab("/")
+  expect tab.texts(css(".headline, .note")) == [
+    "6 licenses granted so far, 4 exclusive",
+    "Exclusive now, with 153 days to run",
+    "Exclusive now, with 184 days to run",
+  ]
+  tab.click("Advertising")
+  expect tab.is_visible("3 advertising licenses could stand in the way")
+  expect tab.texts(css(".editorial header p")) == ["Another use, so none of these can clash."]
+  for control in ["Web and social media", "Asia-Pacific"] { tab.click(control) }
+  expect tab.is_visible("1 advertising license could stand in the way")
+  expect tab.texts(css(".license:not(.ruled-out) strong")) == ["Aster Airlines"]
+}
+
+test "the chart warns that an exclusive would clash before she's asked about it" {
+  tab = open_at_dates()
+  toggle_regions(tab, ["US & Canada", "UK & Ireland"])
+  for control in ["6 months", "Continue"] { tab.click(control) }
+  expect tab.is_visible("These dates are free, though not for an exclusive")
+  expect tab.is_visible("An exclusive would clash here")
+  tab.click("Non-exclusive")
+  expect tab.is_visible("Overlaps, but neither is exclusive") and tab.is_visible("Clear to license")
+  for control in ["Change exclusivity", "Exclusive"] { tab.click(control) }
+  expect tab.is_visible("Clashes for 92 days in the UK & Ireland")
+}
+
+test "a request that runs to the end of the calendar is drawn, and has no later start" {
+  tab = ask_for_billboards("2027-03-01", "9999-12-31")
+  expect tab.count(css(".band.clash")) == 2 and tab.count(css(".offer")) == 0
+  expect tab.is_visible("No later start is free.")
 }

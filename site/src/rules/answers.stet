@@ -85,6 +85,12 @@ pub fn Answers.request(self) -> Rights? {
   }
 }
 
+// The request as the chart judges it. Until the last question is answered it's taken to be
+// non-exclusive, since whatever clashes with that would clash with an exclusive too.
+pub fn Answers.draft(self) -> Rights? {
+  Answers { ..self, is_exclusive: @is_exclusive else false }.request()
+}
+
 pub fn Answers.set_region(edit self, region: Region, is_chosen: Bool) {
   @regions.retain(other => other != region)
   if is_chosen { @regions.push(region) }

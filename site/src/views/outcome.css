@@ -1,4 +1,3 @@
-#outcome { margin-top: 0.75rem }
 .refused { border-color: var(--red); color: var(--red) }
 h3.kicker { margin-block: 1.25rem 0.35rem }
 

@@ -23,7 +23,7 @@ pub view Outcome() {
 }
 
 view Quote(request: Rights, fee: Fee) {
-  <header class="section-head"><h2 id="verdict" class="kicker">"Free to license"</h2></header>
+  <header class="section-head"><h2 id="verdict" class="kicker">"Clear to license"</h2></header>
   <dl>
     for i, line in quote.lines(request, fee) key i {
       <div class="fee-line">

@@ -86,5 +86,5 @@ test "a free start before the one that was asked for can be taken instead" {
   expect tab.texts(css(".free-start")) == ["July 1, 2028"]
   expect tab.texts(css(".sooner strong")) == ["September 1, 2027"]
   tab.click("Quote from the sooner day")
-  expect answers_shown(tab)[3] == "Sep 1 – Sep 10, 2027" and tab.is_visible("Free to license")
+  expect answers_shown(tab)[3] == "Sep 1 – Sep 10, 2027" and tab.is_visible("Clear to license")
 }

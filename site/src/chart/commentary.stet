@@ -1,0 +1,85 @@
+// What the chart says about the answers so far: its headline, and the note on each license.
+import ../rules/answers { Answers }
+import ../rules/ledger { Ledger }
+import ../rules/period { Day, Period }
+import ../rules/rights { Rights }
+import ../rules/wording { day_count, listed, territory_in_prose }
+
+// How a license stands toward the request. A period holds the days that the two share.
+pub type Standing =
+  | other_use
+  | other_territory(Period?)
+  | other_dates
+  | coexists(Period)
+  | clashes(Period)
+  | undecided
+
+// A note's leader line points at the start of `day`.
+pub data Note { day: Int, text: Text }
+
+pub fn standing(answers: Answers, held: Rights) -> Standing {
+  // The chart marks just the clashes that the refusal names.
+  claim if answers.request() is some(request) {
+    (result is :clashes(_)) == request.clashes_with(held)
+  }
+
+  use = answers.use else return :undecided
+  if use != held.use() { return :other_use }
+  if answers.regions.is_empty() { return :undecided }
+
+  shared = answers.period()?.shared_with(held.period)
+  if not answers.regions.any(it => held.territory.has(it)) { return :other_territory(shared) }
+  draft = answers.draft() else return :undecided
+  days = shared else return :other_dates
+  if draft.clashes_with(held) { :clashes(days) } else { :coexists(days) }
+}
+
+pub fn Standing.is_ruled_out(self) -> Bool { self is :other_use | :other_territory(_) }
+
+pub fn note_on(answers: Answers, held: Rights, today: Day) -> Note? {
+  match standing(answers, held) {
+    :clashes(days) => {
+      regions = territory_in_prose(held.territory.filter(it => answers.regions.has(it)))
+      note_amid(days, "Clashes for {day_count(days)} in {regions}")
+    }
+    :coexists(days) if answers.is_exclusive is none =>
+      note_amid(days, "An exclusive would clash here")
+    :coexists(days) => note_amid(days, "Overlaps, but neither is exclusive")
+    :other_territory(some(days)) => note_amid(days, "Same days, but another territory")
+    :undecided if held.is_exclusive and held.period.has(today) => {
+      left = Period { first: today, last: held.period.last }
+      note_amid(left, "Exclusive now, with {day_count(left)} to run")
+    }
+    else => none
+  }
+}
+
+fn note_amid(days: Period, text: Str) -> Note { Note { day: days.first + days.days() / 2, text } }
+
+pub fn headline(answers: Answers, ledger: Ledger) -> Text {
+  use = answers.use else return overview(ledger)
+  standings = ledger.licenses.map(license => standing(answers, license.rights))
+  draft = answers.draft() else {
+    rivals = standings.count(it => not it.is_ruled_out())
+    if rivals == 0 { return "No license could stand in the way" }
+    return "{rivals.with_noun("{use.name} license", "{use.name} licenses")} could stand in the way"
+  }
+
+  clients = ledger.clashes(draft).map(license => license.client)
+  if clients.size > 2 { return "The request runs into {clients.size} licenses" }
+  if clients.size > 0 {
+    return "The request runs into {listed(Set.of(clients).keys())}"
+  }
+
+  if standings.any(it => it is :coexists(_)) {
+    return "These dates are free, though not for an exclusive"
+  }
+
+  "Nothing stands in the way of these dates"
+}
+
+fn overview(ledger: Ledger) -> Text {
+  if ledger.licenses.is_empty() { return "Every right is still yours to grant" }
+  exclusives = ledger.licenses.count(license => license.rights.is_exclusive)
+  "{ledger.licenses.size.with_noun("license", "licenses")} granted so far, {exclusives} exclusive"
+}

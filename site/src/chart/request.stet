@@ -1,0 +1,36 @@
+// The request's own lane, with the free dates that are offered if it's refused.
+import ../rules/period { Period }
+import ../rules/wording { date_range, day_count, short_date }
+import ../state/form
+import ./marks { Bar, Caption }
+import ./scale { Scale }
+
+pub view RequestLane(scale: Scale, offers: [Period]) {
+  <div class="request-lane">
+    if form.answers.period() is some(period) {
+      <RequestRow scale={scale} period={period}/>
+    } else {
+      <p class="waiting">"The request will be drawn here once it has dates."</p>
+    }
+    for i, offer in offers key i {
+      <div class="offer">
+        <Caption scale={scale} period={offer}>
+          <em>"It would fit from {short_date(offer.first)}"</em>
+        </Caption>
+        <div class="track"><Bar scale={scale} period={offer} is_exclusive={false}/></div>
+      </div>
+    }
+  </div>
+}
+
+view RequestRow(scale: Scale, period: Period) {
+  <div class="request">
+    <Caption scale={scale} period={period}>
+      <strong>"This request"</strong>
+      " {day_count(period)} · {date_range(period)}"
+    </Caption>
+    <div class="track">
+      <Bar scale={scale} period={period} is_exclusive={form.answers.is_exclusive == true}/>
+    </div>
+  </div>
+}
