@@ -2,6 +2,7 @@
 import ../rules/period { Period }
 import ../rules/wording { date_range, day_count, short_date }
 import ../state/form
+import ./drag
 import ./marks { Bar, Caption }
 import ./scale { Scale }
 
@@ -30,7 +31,24 @@ view RequestRow(scale: Scale, period: Period) {
       " {day_count(period)} · {date_range(period)}"
     </Caption>
     <div class="track">
-      <Bar scale={scale} period={period} is_exclusive={form.answers.is_exclusive == true}/>
+      <Bar
+        scale={scale}
+        period={period}
+        is_exclusive={form.answers.is_exclusive == true}
+        role="slider"
+        tabindex="0"
+        aria-label="Dates of the request"
+        aria-valuemin={scale.shown.first}
+        aria-valuemax={scale.shown.last}
+        aria-valuenow={period.first}
+        aria-valuetext={date_range(period)}
+        on.pointerdown={drag.begin(event, scale, period)}
+        on.pointermove={drag.follow(event)}
+        on.pointerup={drag.finish()}
+        on.pointercancel={drag.cancel()}
+        on.keydown={drag.press_key(event, period)}
+        on.blur={drag.finish()}
+      />
     </div>
   </div>
 }

@@ -44,6 +44,15 @@ pub fn Scale.extent(self, period: Period) -> Extent? {
   Extent { left: @percent(part.first), width: @percent(part.last + 1) - @percent(part.first) }
 }
 
+// Moves a period that's in view by a fraction of the chart's width, and stops it at either edge.
+pub fn Scale.slid(self, period: Period, fraction: F64) -> Period {
+  claim result.days() == period.days()
+
+  (back, ahead) = (@shown.first - period.first, @shown.last - period.last)
+  days = (fraction * F64(@shown.days())).round().to_int_clamped(back, ahead)
+  Period { first: period.first + days, last: period.last + days }
+}
+
 pub fn Scale.ticks(self) -> List<Tick> {
   start = Date.from_day_number(@shown.first)
   months = start.months_until(Date.from_day_number(@shown.last)) + 1

@@ -6,6 +6,7 @@ import ../state/book
 import ../state/form
 import ../state/today
 import ./commentary { headline }
+import ./drag
 import ./lanes { Lane }
 import ./marks { Axis, Band, Legend }
 import ./request { RequestLane }
@@ -20,7 +21,8 @@ fn free_periods() -> List<Period> {
 
 pub view Timeline() {
   live offers = free_periods()
-  live scale = scale_for(today.date, [form.answers.period()].filter_map(it => it) + @offers)
+  live scale = drag.held_scale
+    else scale_for(today.date, [form.answers.period()].filter_map(it => it) + @offers)
   live out_of_view = book.ledger.licenses.count(it => not it.rights.period.overlaps(@scale.shown))
 
   <figure aria-label="Timeline of rights">
@@ -43,6 +45,9 @@ pub view Timeline() {
     <figcaption class="hint">
       "A request clashes with a license when they share a use, a region and a day, and either one "
       "is exclusive."
+      if form.answers.period() is not none {
+        " To try other dates, drag the red bar, or select it and use the arrow keys."
+      }
       if @out_of_view > 0 {
         " Not shown: {@out_of_view.with_noun("license", "licenses")} outside these dates."
       }

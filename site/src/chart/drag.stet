@@ -1,0 +1,55 @@
+// Moving the request along the chart. Its dates change as it moves, so the verdict follows it.
+import page
+import ../rules/period { Period }
+import ../state/form
+import ./scale { Scale }
+
+data Drag { pointer: Int, from_x: F64, plot_width: F64, original: Period, scale: Scale }
+
+var held: Drag? = none
+
+// The axis holds still during a drag, or the bar would slide out from under the pointer.
+pub live held_scale = @held?.scale
+
+pub fn begin(event: PointerEvent, scale: Scale, original: Period) {
+  if event.button != 0 or @held is not none { return }
+  plot = page.rect("#plot") else return
+  @held = Drag {
+    pointer: event.id,
+    from_x: event.client_x,
+    plot_width: plot.width,
+    original,
+    scale,
+  }
+}
+
+pub fn follow(event: PointerEvent) {
+  drag = @held else return
+  if event.id != drag.pointer { return }
+  form.set_period(drag.scale.slid(drag.original, (event.client_x - drag.from_x) / drag.plot_width))
+}
+
+pub fn finish() { @held = none }
+
+pub fn cancel() {
+  drag = @held else return
+  finish()
+  form.set_period(drag.original)
+}
+
+pub fn press_key(event: KeyEvent, period: Period) {
+  if event.alt or event.ctrl or event.meta { return }
+  step = if event.shift { 7 } else { 1 }
+  match event.key {
+    "ArrowLeft" | "ArrowDown" => nudge(period, -step)
+    "ArrowRight" | "ArrowUp" => nudge(period, step)
+    "Escape" => cancel()
+    else => return
+  }
+
+  event.prevent_default()
+}
+
+fn nudge(period: Period, days: Int) {
+  if period.starting(period.first + days) is some(moved) { form.set_period(moved) }
+}

@@ -1,0 +1,55 @@
+import test_tabs { BrowserTab, css }
+import ../views/steps { answers_shown, ask_for_billboards }
+
+// The point on the request's bar, or level with it, that's some days after its first day's start.
+fn point(tab: BrowserTab, days: F64) -> (F64, F64) {
+  (plot, bar) = (tab.bounding_box(css("#plot")), tab.bounding_box(css(".request .bar")))
+
+  // The axis runs for 731 days, from December 2026 to November 2028.
+  (bar.x - plot.x + days * plot.width / 731.0, bar.y - plot.y + 5.0)
+}
+
+fn hold_and_move(tab: BrowserTab, days: F64) {
+  (from, to) = (point(tab, 10.0), point(tab, 10.0 + days))
+  tab.point_at(css("#plot"), from.0, from.1)
+  tab.pointer_down()
+  tab.point_at(css("#plot"), to.0, to.1)
+}
+
+test "dragging the request clear of a clash turns its refusal into a quote" with test_tabs {
+  tab = ask_for_billboards("2027-08-01", "2027-08-30")
+  hold_and_move(tab, 45.0)
+  expect tab.is_visible("Clear to license")
+  tab.pointer_up()
+  tab.hover(css(".request .bar"))
+  expect answers_shown(tab)[3] == "Sep 15 – Oct 14, 2027"
+}
+
+test "a drag stops at the chart's edge, and Escape puts the dates back" with test_tabs {
+  tab = ask_for_billboards("2027-08-01", "2027-08-30")
+  hold_and_move(tab, -400.0)
+  expect answers_shown(tab)[3] == "Dec 1 – Dec 30, 2026"
+  tab.press("escape")
+  tab.pointer_up()
+  expect answers_shown(tab)[3] == "Aug 1 – Aug 30, 2027"
+}
+
+test "a touch that's interrupted puts the dates back" with test_tabs {
+  tab = ask_for_billboards("2027-08-01", "2027-08-30")
+  (from, to) = (point(tab, 10.0), point(tab, 55.0))
+  tab.finger_down(css("#plot"), from.0, from.1)
+  tab.finger_move(css("#plot"), to.0, to.1)
+  expect answers_shown(tab)[3] == "Sep 15 – Oct 14, 2027"
+  tab.cancel_touch()
+  expect answers_shown(tab)[3] == "Aug 1 – Aug 30, 2027"
+}
+
+test "the arrow keys move it by a day or a week, and the date fields follow" with test_tabs {
+  tab = ask_for_billboards("2027-08-31", "2027-09-09")
+  expect tab.is_visible("Clashes for 1 day in the US & Canada")
+  tab.click("Change dates")
+  tab.press_in(css(".request .bar"), "right")
+  expect tab.is_visible("Clear to license")
+  tab.press("shift+left")
+  expect (tab.value("First day"), tab.value("Last day")) == ("2027-08-25", "2027-09-03")
+}
