@@ -32,6 +32,8 @@ body { background: var(--paper) }
   padding: 1.5rem clamp(1rem, 3.5vw, 3rem) 4rem;
 }
 
+.sheet > .alert { position: sticky; top: 0; z-index: 1; margin-bottom: 1rem }
+
 .desk { display: grid; grid-template-columns: minmax(0, 1fr); gap: 1.5rem; align-items: start }
 
 @media (min-width: 58rem) {

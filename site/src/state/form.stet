@@ -10,6 +10,11 @@ live saved = storage.slot("answers", Answers {}, area: :session)
 pub live answers = @saved.value
 pub var open: Question? = @answers.next_question()
 
+// Who is asking. It's only needed to record a license.
+pub var client = ""
+
+pub fn set_client(name: Str) { @client = name }
+
 pub fn ask(question: Question) {
   @open = question
   Window.focus("question")
@@ -23,6 +28,7 @@ pub fn advance() {
 
 pub fn start_over() {
   @saved.set(Answers {})
+  @client = ""
   advance()
 }
 

@@ -9,6 +9,7 @@ import ../rules/wording { date_range, day_count, dollars, long_date }
 import ../state/book
 import ../state/form
 import ../state/today
+import ./grant { GrantForm }
 import ./terms { CopyButton, Terms }
 
 pub view Outcome() {
@@ -39,6 +40,7 @@ view Quote(request: Rights, fee: Fee) {
   <div class="actions">
     <CopyButton label="Copy the quote" text={quote.as_text(request, fee)}/>
   </div>
+  <GrantForm request={request} total={fee.total}/>
 }
 
 view Refused(request: Rights, refusal: Refusal) {

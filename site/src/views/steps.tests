@@ -27,3 +27,8 @@ pub fn toggle_regions(tab: BrowserTab, regions: [Str]) {
 }
 
 pub fn answers_shown(tab: BrowserTab) -> List<Text> { tab.texts(css(".answer")) }
+
+pub fn grant_to(tab: BrowserTab, client: Str) {
+  tab.type("Client", client)
+  tab.click("Record as granted")
+}

@@ -1,0 +1,34 @@
+// Recording a quote that the client has accepted, so that later requests are checked against it.
+import page
+import unicode
+import widgets/toasts
+import ../rules/ledger { License }
+import ../rules/rights { Rights }
+import ../state/book
+import ../state/form
+
+pub view GrantForm(request: Rights, total: Int) {
+  live client = unicode.trim(form.client)
+
+  <form
+    on.submit={record(License { id: page.uuid(), client: @client, rights: request, fee: total })}
+  >
+    <h3 class="kicker">"If they accept"</h3>
+    <input
+      aria-label="Client"
+      placeholder="Client's name"
+      value={form.client}
+      on.input={form.set_client(value)}
+    />
+    <button class="primary" disabled={@client.is_empty()}>"Record as granted"</button>
+  </form>
+}
+
+fn record(license: License) {
+  if book.grant(license) {
+    toasts.show("Added {license.client} to your licenses.")
+    form.start_over()
+  } else {
+    toasts.show("Another tab has just granted rights that clash with these.", kind: :error)
+  }
+}
