@@ -1,6 +1,7 @@
 import widgets/toasts
 import ./chart/timeline { Timeline }
 import ./state/book
+import ./views/licenses { Licenses }
 import ./views/outcome { Outcome }
 import ./views/questionnaire { Questionnaire }
 
@@ -13,6 +14,7 @@ view Page() {
       <Timeline/>
       <Outcome/>
     </div>
+    <Licenses/>
     <toasts.ToastList/>
   </main>
 }

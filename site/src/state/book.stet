@@ -24,3 +24,5 @@ pub fn grant(license: License) -> Bool {
 
   true
 }
+
+pub fn remove(id: Text) -> Bool { @saved.change(it => it.remove(id)) }

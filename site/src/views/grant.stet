@@ -15,7 +15,7 @@ pub view GrantForm(request: Rights, total: Int) {
   >
     <h3 class="kicker">"If they accept"</h3>
     <input
-      aria-label="Client"
+      aria-label="Client's name"
       placeholder="Client's name"
       value={form.client}
       on.input={form.set_client(value)}

@@ -21,13 +21,13 @@ test "a recorded license is charted, outlasts a reload, and refuses the same req
 
 test "a license needs a client, whose name is kept through a refusal" {
   tab = ask_for_september()
-  tab.type("Client", "  ")
+  tab.type("Client's name", "  ")
   tab.press("enter")
   expect tab.is_disabled("Record as granted") and tab.count(css(".license")) == 6
-  tab.type("Client", "Pier Coffee")
+  tab.type("Client's name", "Pier Coffee")
   tab.press_in(css(".request .bar"), "left")
   tab.click("Quote from that day")
-  expect tab.value("Client") == "Pier Coffee"
+  expect tab.value("Client's name") == "Pier Coffee"
 }
 
 test "a grant in one tab turns another tab's quote into a refusal" {

@@ -29,6 +29,6 @@ pub fn toggle_regions(tab: BrowserTab, regions: [Str]) {
 pub fn answers_shown(tab: BrowserTab) -> List<Text> { tab.texts(css(".answer")) }
 
 pub fn grant_to(tab: BrowserTab, client: Str) {
-  tab.type("Client", client)
+  tab.type("Client's name", client)
   tab.click("Record as granted")
 }

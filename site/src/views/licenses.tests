@@ -1,0 +1,64 @@
+import test_tabs { BrowserTab, css, open_tab }
+import ./steps { ask_for_billboards, grant_to }
+
+with test_tabs
+
+fn remove_license(tab: BrowserTab, client: Str) {
+  tab.click(css(".client", text: client))
+  tab.click("Remove")
+}
+
+test "the table lists each license by its start, with the fee that was quoted" {
+  tab = ask_for_billboards("2027-09-01", "2027-09-30")
+  grant_to(tab, "Pier Coffee")
+  expect tab.texts(css("tbody tr:has(.client)")) == [
+    "Halden Outdoor Advertising US & Canada Jan 1, 2027 Aug 31, 2027 Exclusive $9,360",
+    "The Sunday Courier Editorial UK & Ireland Feb 1, 2027 Jul 31, 2027 Exclusive $1,260",
+    "Tidewater Bank Advertising UK & Ireland, Mainland Europe Jun 1, 2027 Feb 29, 2028"
+      + " Non-exclusive $2,592",
+    "Larkspur Books Editorial Worldwide Aug 1, 2027 Apr 30, 2028 Non-exclusive $1,152",
+    "Pier Coffee Advertising US & Canada Sep 1, 2027 Sep 30, 2027 Non-exclusive $2,600",
+    "Aster Airlines Advertising US & Canada, Asia-Pacific Jan 1, 2028 Jun 30, 2028"
+      + " Exclusive $2,700",
+    "Terra Magazine Editorial Mainland Europe Jun 1, 2028 Aug 31, 2028 Exclusive $1,050",
+  ]
+}
+
+test "a license's terms can be read again and copied" {
+  tab = open_tab("/")
+  tab.click(css(".client", text: "Terra Magazine"))
+  expect tab.has_text(css("dialog"), "for 92 days, from June 1, 2028 through August 31, 2028")
+  tab.click("Copy the terms")
+  expect tab.copied()?.replace("\n", " ") == tab.texts(css("dialog .terms")).first()
+}
+
+test "removing a license frees the request, and Undo refuses it again" {
+  tab = ask_for_billboards("2027-08-01", "2027-08-30")
+  remove_license(tab, "Halden Outdoor")
+  expect tab.is_visible("Clear to license")
+  tab.click("Undo")
+  expect tab.is_visible("Refused for these dates") and tab.count(css("dialog")) == 0
+}
+
+test "Undo can't bring back a license whose rights have been granted since" {
+  tab = ask_for_billboards("2027-08-01", "2027-08-30")
+  remove_license(tab, "Halden Outdoor")
+  grant_to(tab, "Pier Coffee")
+  tab.click("Undo")
+  expect tab.is_visible("Halden Outdoor can't be put back, since a newer license clashes with it.")
+  expect not tab.texts(css(".client")).has("Halden Outdoor")
+}
+
+test "once every sample is removed, they stay away" {
+  tab = open_tab("/")
+  for client in tab.texts(css(".client")) { remove_license(tab, client) }
+  tab.reload()
+  expect tab.is_visible("Every right is still yours to grant")
+  expect tab.is_visible("None yet. A quote that you record as granted is listed here.")
+}
+
+test "a license that's outside the chart is counted under it" {
+  tab = ask_for_billboards("2040-01-01", "2040-01-31")
+  grant_to(tab, "Pier Coffee")
+  expect tab.has_text(css("figcaption"), "Not shown: 1 license outside these dates.")
+}
