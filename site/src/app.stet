@@ -2,12 +2,13 @@ import widgets/toasts
 import ./chart/timeline { Timeline }
 import ./state/book
 import ./views/licenses { Licenses }
+import ./views/masthead { Masthead }
 import ./views/outcome { Outcome }
 import ./views/questionnaire { Questionnaire }
 
 view Page() {
   <main class="sheet">
-    <h1>"Photo License Quote"</h1>
+    <Masthead/>
     <StorageWarning/>
     <div class="desk">
       <Questionnaire/>
