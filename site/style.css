@@ -52,12 +52,13 @@ body { background: var(--paper) }
   display: flex;
   align-items: center;
   justify-content: space-between;
-  gap: 1rem;
+  gap: 0.2rem 1rem;
   min-height: 2.4rem;
   border-top: 2px solid var(--ink);
 }
 
 .hint { margin: 0; color: var(--soft-ink); font-size: 0.8rem }
+.unbroken { white-space: nowrap }
 .prose { margin: 0; font: 1.05rem / 1.45 var(--font-serif); overflow-wrap: anywhere }
 
 button.link {

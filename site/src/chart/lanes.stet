@@ -41,7 +41,8 @@ view LicenseRow(scale: Scale, license: License) {
   >
     <Caption scale={scale} period={held.period}>
       <strong>{license.client}</strong>
-      <span class="hint">" {territory_label(held.territory)} · {date_range(held.period)}"</span>
+      <span class="hint">" {territory_label(held.territory)} · "</span>
+      <span class="hint unbroken">{date_range(held.period)}</span>
     </Caption>
     <div class="track">
       <Bar

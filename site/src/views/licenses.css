@@ -1,5 +1,4 @@
 section { margin-top: 3rem; font-size: 0.87rem }
-header .kicker { flex: none }
 
 .client {
   font-weight: 700;
@@ -9,4 +8,5 @@ header .kicker { flex: none }
   white-space: normal;
 }
 
+.dialog-title { font: 700 1.35rem / 1.2 var(--font-serif) }
 .client, .dialog-title { overflow-wrap: anywhere }

@@ -61,7 +61,7 @@ pub view Licenses() {
   <section id="licenses" tabindex="-1" aria-label="Your licenses">
     <header class="section-head">
       <h2 class="kicker">"Your licenses"</h2>
-      <p class="hint">"Open one to read its terms, or to remove it."</p>
+      <p class="hint wide-only">"Open one to read its terms, or to remove it."</p>
     </header>
     <data_table.Table
       table={@table}

@@ -79,8 +79,8 @@ view Clash(request: Rights, license: License) {
 
   <p class="prose clash-reason">
     <strong>{license.client}</strong>
-    " holds {kind} {held.use().name} rights in {regions} for {day_count(shared)} of this request"
-    " ({date_range(shared)})"
+    " holds {kind} {held.use().name} rights in {regions} for {day_count(shared)} of this request "
+    <span class="unbroken">"({date_range(shared)})"</span>
     if held.is_exclusive { "." } else { ", so it can't be exclusive." }
   </p>
 }

@@ -1,4 +1,4 @@
-ol { margin: 0; padding: 0; list-style: none }
+ol { margin: 0; padding: 0; list-style: none; counter-reset: step }
 
 .step {
   display: grid;
@@ -11,10 +11,17 @@ ol { margin: 0; padding: 0; list-style: none }
   font-size: 0.87rem;
 }
 
+.step::before {
+  counter-increment: step;
+  content: counter(step);
+  color: var(--soft-ink);
+  font: italic 1rem var(--font-serif);
+}
+
 .step.open { padding-block: 0.9rem 1.2rem }
-.step-number { color: var(--soft-ink); font: italic 1rem var(--font-serif) }
-.open .step-number { color: var(--red); font-size: 1.35rem }
+.step.open::before { color: var(--red); font-size: 1.35rem }
 .topic { color: var(--soft-ink) }
+.fork { grid-column: 2 / -1 }
 .answer { font-weight: 600 }
 
 .asking { grid-column: 2 / -1; display: grid; gap: 0.75rem }

@@ -13,16 +13,18 @@ pub view Questionnaire() {
       }
     </header>
     <ol>
-      for i, question in form.answers.questions() key question {
-        <Step number={i + 1} question={question}/>
+      for question in form.answers.questions() {
+        <Step question={question}/>
+        if question == :use and form.answers.use is none {
+          <li class="step"><span class="topic fork">"Print run or placement"</span></li>
+        }
       }
     </ol>
   </section>
 }
 
-view Step(number: Int, question: Question) {
+view Step(question: Question) {
   <li class="step" class.open={form.open == question}>
-    <span class="step-number" aria-hidden="true">"{number}"</span>
     if form.open == question {
       <div class="asking" role="group" aria-labelledby="question">
         <h3 id="question" tabindex="-1">{question.prompt}</h3>
