@@ -1,4 +1,4 @@
-import test_tabs { css, open_tab }
+import test_tabs { css, open_tab, wait }
 import ./steps { answers_shown, ask_for_billboards, open_at_dates }
 
 with test_tabs
@@ -67,6 +67,15 @@ test "a length counts from the first day, or from today if there's none" {
   tab.type("First day", "2027-09-15")
   tab.click("1 year")
   expect tab.value("Last day") == "2028-09-14"
+}
+
+test "a start that has passed is pointed out, and still allowed" {
+  tab = open_at_dates()
+  tab.click("1 month")
+  expect tab.is_visible("31 days, counting both ends.")
+  wait(24h)
+  expect tab.is_visible("31 days, counting both ends. It starts before today.")
+  expect tab.is_enabled("Continue")
 }
 
 test "a date can be typed and corrected a key at a time" {

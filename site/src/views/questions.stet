@@ -159,6 +159,7 @@ view DatesForm() {
     <Continue question={:dates}>
       if form.answers.period() is some(period) {
         "{wording.day_count(period)}, counting both ends."
+        if period.first < today.date.day_number() { " It starts before today." }
       }
       match form.answers.date_problem() {
         some(:missing) => "Give both days, or pick a length."
