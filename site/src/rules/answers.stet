@@ -77,6 +77,21 @@ pub fn Answers.period(self) -> Period? {
 }
 
 pub fn Answers.request(self) -> Rights? {
+  // What's checked and priced is what she answered.
+  claim if result is some(rights) {
+    match rights.usage {
+      :editorial(print_run) => @use == :editorial and @print_run == print_run
+      :advertising(placement) => @use == :advertising and @placement == placement
+    }
+  }
+
+  claim if result is some(rights) {
+    rights.territory == @regions
+      and @is_exclusive == rights.is_exclusive
+      and @first_day?.day_number() == rights.period.first
+      and @last_day?.day_number() == rights.period.last
+  }
+
   Rights {
     usage: try @usage(),
     territory: try Territory.of(@regions),
