@@ -53,3 +53,12 @@ test "the arrow keys move it by a day or a week, and the date fields follow" wit
   tab.press("shift+left")
   expect (tab.value("First day"), tab.value("Last day")) == ("2027-08-25", "2027-09-03")
 }
+
+test "the axis holds still during a drag, and grows once she lets go" with test_tabs {
+  tab = ask_for_billboards("2028-09-01", "2028-09-30")
+  axis = tab.bounding_boxes(css(".tick")).map(box => box.x)
+  hold_and_move(tab, 60.0)
+  expect tab.bounding_boxes(css(".tick")).map(box => box.x) == axis
+  tab.pointer_up()
+  expect tab.bounding_boxes(css(".tick")).map(box => box.x) != axis
+}

@@ -81,3 +81,26 @@ test "a request that runs to the end of the calendar is drawn, and has no later 
   expect tab.count(css(".band.clash")) == 2 and tab.count(css(".offer")) == 0
   expect tab.is_visible("No later start is free.")
 }
+
+test "today's line, an exclusive request and both offers are where their dates are" {
+  tab = ask_for_billboards("2028-02-01", "2028-02-10", exclusivity: "Exclusive")
+  expect drawn(tab, ".today")[0].first == day("2027-03-01")
+  expect drawn(tab, ".request .bar.solid") == [dates("2028-02-01", "2028-02-10")]
+  expect drawn(tab, ".offer .bar")
+    == [dates("2027-09-01", "2027-09-10"), dates("2028-07-01", "2028-07-10")]
+}
+
+test "each note hangs from the middle of its clash" {
+  tab = ask_for_billboards("2027-06-01", "2028-06-30", exclusivity: "Exclusive")
+  toggle_regions(tab, ["Worldwide"])
+  expect tab.is_visible("The request runs into 3 licenses")
+  middles = tab.bounding_boxes(css(".band.clash")).map(box => box.x + box.width / 2.0)
+  notes = tab.bounding_boxes(css(".note.rightward"))
+  for i in 0..3 { expect (notes[i].x - middles[i]).abs() < 1.0 }
+}
+
+test "a note that's far to the right is written leftward from its clash" {
+  tab = ask_for_billboards("2028-05-01", "2028-05-30")
+  (clash, note) = (tab.bounding_box(css(".band.clash")), tab.bounding_box(css(".note.leftward")))
+  expect (note.x + note.width - (clash.x + clash.width / 2.0)).abs() < 1.0
+}

@@ -75,3 +75,14 @@ test "a license that can't be saved still counts in this tab, and she's warned" 
   expect tab.has_text(role(:alert), "couldn't save your licenses")
   expect tab.count(css(".license")) == 7
 }
+
+test "the next request doesn't inherit the last client's name" {
+  tab = ask_for_september()
+  grant_to(tab, "Pier Coffee")
+  for control in ["Editorial", "Up to 10,000 copies", "Asia-Pacific", "Continue"] {
+    tab.click(control)
+  }
+
+  for control in ["1 month", "Continue", "Non-exclusive"] { tab.click(control) }
+  expect tab.value("Client's name") == ""
+}

@@ -99,3 +99,11 @@ test "a double click answers only one question" {
   expect tab.bounding_box("Web and social media").overlaps(first_choice)
   expect answers_shown(tab) == ["Advertising"]
 }
+
+test "the exclusivity question gives the surcharge for her use" {
+  tab = open_at_dates()
+  for control in ["1 month", "Continue"] { tab.click(control) }
+  expect tab.is_visible("Adds 100%")
+  for control in ["Change use", "Editorial", "Up to 10,000 copies"] { tab.click(control) }
+  expect tab.is_visible("Adds 50%")
+}
