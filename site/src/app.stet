@@ -5,6 +5,7 @@ import ./views/licenses { Licenses }
 import ./views/masthead { Masthead }
 import ./views/outcome { Outcome }
 import ./views/questionnaire { Questionnaire }
+import ./views/warnings { StorageWarning }
 
 view Page() {
   <main class="sheet">
@@ -18,16 +19,4 @@ view Page() {
     <Licenses/>
     <toasts.ToastList/>
   </main>
-}
-
-view StorageWarning() {
-  if book.has_save_failed {
-    <p class="alert danger" role="alert">
-      "This browser couldn't save your licenses, so your changes may be lost when you leave."
-    </p>
-  } else if book.is_unreadable {
-    <p class="alert danger" role="alert">
-      "Your saved licenses couldn't be read. These are the samples, so don't rely on a quote."
-    </p>
-  }
 }

@@ -4,6 +4,9 @@ import ../rules/ledger { License }
 import ../rules/samples { sample_ledger }
 import ./today
 
+pub type Grant = granted | taken | unreadable
+pub type Removal = removed | missing | unreadable
+
 live saved = storage.slot("ledger", sample_ledger(today.date), shows_notice: false)
 
 pub live ledger = @saved.value
@@ -12,17 +15,23 @@ pub live has_save_failed = @saved.has_failed
 
 // The samples are dated from today, so they'd move every month if they weren't saved at once.
 task keep_the_samples {
-  if @saved.found is none and not @saved.is_unreadable { @saved.set(@ledger) }
+  if is_readable_now() and @saved.found is none { @saved.set(@ledger) }
+}
+
+// The samples stand in for licenses that can't be read, so a change would save them in their place.
+fn is_readable_now() -> Bool {
+  @saved.read_again()
+  not @saved.is_unreadable
 }
 
 // The clash is checked against what's saved now, since another tab may have granted something.
-pub fn grant(license: License) -> Bool {
-  @saved.change(it => it.grant(license)) catch _ {
-    @saved.read_again()
-    return false
-  }
-
-  true
+pub fn grant(license: License) -> Grant {
+  if not is_readable_now() { return :unreadable }
+  @saved.change(it => it.grant(license)) catch _ { return :taken }
+  :granted
 }
 
-pub fn remove(id: Text) -> Bool { @saved.change(it => it.remove(id)) }
+pub fn remove(id: Text) -> Removal {
+  if not is_readable_now() { return :unreadable }
+  if @saved.change(it => it.remove(id)) { :removed } else { :missing }
+}

@@ -6,6 +6,7 @@ import ../rules/ledger { License }
 import ../rules/rights { Rights }
 import ../state/book
 import ../state/form
+import ./warnings { say_nothing_changed }
 
 pub view GrantForm(request: Rights, total: Int) {
   live client = unicode.trim(form.client)
@@ -25,10 +26,13 @@ pub view GrantForm(request: Rights, total: Int) {
 }
 
 fn record(license: License) {
-  if book.grant(license) {
-    toasts.show("Added {license.client} to your licenses.")
-    form.start_over()
-  } else {
-    toasts.show("Another tab has just granted rights that clash with these.", kind: :error)
+  match book.grant(license) {
+    :granted => {
+      toasts.show("Added {license.client} to your licenses.")
+      form.start_over()
+    }
+    :taken =>
+      toasts.show("Another tab has just granted rights that clash with these.", kind: :error)
+    :unreadable => say_nothing_changed()
   }
 }

@@ -8,6 +8,7 @@ import ../rules/quote
 import ../rules/wording
 import ../state/book
 import ./terms { CopyButton, Terms }
+import ./warnings { say_nothing_changed }
 
 const rows_without_footer = 10
 
@@ -110,16 +111,26 @@ view LicenseDialog(license: License, on.close) {
   </dialog.Dialog>
 }
 
-// Undo grants the license afresh, since its rights may have gone to someone else meanwhile.
 action remove(license: License) {
   overlap if running
 
-  if not book.remove(license.id) { return }
-  wants_undo = await toasts.show_with_button("Removed {license.client}.", "Undo")
-  if wants_undo and not book.grant(license) {
-    toasts.show(
+  match book.remove(license.id) {
+    :removed => if await toasts.show_with_button("Removed {license.client}.", "Undo") {
+      put_back(license)
+    }
+    :missing => {}
+    :unreadable => say_nothing_changed()
+  }
+}
+
+// Undo grants the license afresh, since its rights may have gone to someone else meanwhile.
+fn put_back(license: License) {
+  match book.grant(license) {
+    :granted => {}
+    :taken => toasts.show(
       "{license.client} can't be put back, since a newer license clashes with it.",
       kind: :error,
     )
+    :unreadable => say_nothing_changed()
   }
 }

@@ -1,12 +1,7 @@
-import test_tabs { BrowserTab, css, open_tab }
-import ./steps { ask_for_billboards, grant_to }
+import test_tabs { css, open_tab }
+import ./steps { ask_for_billboards, grant_to, remove_license }
 
 with test_tabs
-
-fn remove_license(tab: BrowserTab, client: Str) {
-  tab.click(css(".client", text: client))
-  tab.click("Remove")
-}
 
 test "the table lists each license by its start, with the fee that was quoted" {
   tab = ask_for_billboards("2027-09-01", "2027-09-30")

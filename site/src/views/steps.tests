@@ -32,3 +32,8 @@ pub fn grant_to(tab: BrowserTab, client: Str) {
   tab.type("Client's name", client)
   tab.click("Record as granted")
 }
+
+pub fn remove_license(tab: BrowserTab, client: Str) {
+  tab.click(css(".client", text: client))
+  tab.click("Remove")
+}

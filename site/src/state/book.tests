@@ -1,0 +1,84 @@
+import test_tabs { BrowserTab, css, open_blank_tab, open_tab }
+import ../views/steps { answers_shown, ask_for_billboards, grant_to, remove_license }
+
+with test_tabs
+
+const nothing_changed = "Nothing was changed, since your saved licenses couldn't be read."
+
+fn quote_over_damage() -> BrowserTab {
+  open_blank_tab().store(:local, "ledger", "damaged")
+  ask_for_billboards("2027-09-01", "2027-09-30")
+}
+
+fn expect_damage_left_alone(tab: BrowserTab) {
+  expect tab.is_visible(nothing_changed)
+  expect tab.stored(:local, "ledger") == "damaged"
+  expect tab.has_text(css(".alert"), "couldn't be read")
+  tab.reload()
+  expect tab.has_text(css(".alert"), "couldn't be read")
+}
+
+test "a license isn't recorded over ones that can't be read, and her answers are kept" {
+  tab = quote_over_damage()
+  grant_to(tab, "Pier Coffee")
+  expect answers_shown(tab).size == 5 and tab.value("Client's name") == "Pier Coffee"
+  expect_damage_left_alone(tab)
+}
+
+test "removing a sample doesn't save the others over licenses that can't be read" {
+  tab = quote_over_damage()
+  remove_license(tab, "Halden Outdoor")
+  expect_damage_left_alone(tab)
+}
+
+test "Undo doesn't save over licenses that can no longer be read" {
+  tab = ask_for_billboards("2027-09-01", "2027-09-30")
+  grant_to(tab, "Pier Coffee")
+  remove_license(tab, "Pier Coffee")
+  tab.store(:local, "ledger", "damaged")
+  tab.click("Undo")
+  expect_damage_left_alone(tab)
+}
+
+test "a tab that hasn't heard of the damage doesn't save over it either" {
+  tab = ask_for_billboards("2027-09-01", "2027-09-30")
+  tab.store(:local, "ledger", "damaged", is_heard: false)
+  grant_to(tab, "Pier Coffee")
+  expect_damage_left_alone(tab)
+}
+
+test "once her licenses can be read again, they count and she can add to them" {
+  grant_to(ask_for_billboards("2027-09-01", "2027-09-30", exclusivity: "Exclusive"), "Pier Coffee")
+  sound = open_tab("/").stored(:local, "ledger")
+  tab = quote_over_damage()
+  grant_to(tab, "Harbor Tea")
+
+  tab.store(:local, "ledger", sound)
+  expect tab.count(css(".alert")) == 0 and tab.texts(css(".clash-reason strong")) == ["Pier Coffee"]
+  for control in ["Quote from that day", "Record as granted"] { tab.click(control) }
+  expect tab.count(css(".client")) == 8
+}
+
+fn tab_with_an_unsaved_license() -> BrowserTab {
+  tab = ask_for_billboards("2027-09-01", "2027-09-30")
+  tab.set_storage_full(true)
+  grant_to(tab, "Pier Coffee")
+  tab.set_storage_full(false)
+  tab
+}
+
+test "a license that couldn't be saved is kept through the next change, and saved with it" {
+  tab = tab_with_an_unsaved_license()
+  remove_license(tab, "Halden Outdoor")
+  expect tab.count(css(".alert")) == 0
+  tab.reload()
+  expect tab.texts(css(".client")).has("Pier Coffee") and tab.count(css(".client")) == 6
+}
+
+test "a tab with an unsaved license keeps its own list, and doesn't save it over damage" {
+  tab = tab_with_an_unsaved_license()
+  tab.store(:local, "ledger", "damaged")
+  remove_license(tab, "Halden Outdoor")
+  expect tab.texts(css(".client")).has("Pier Coffee")
+  expect tab.has_text(css(".alert"), "couldn't save") and tab.stored(:local, "ledger") == "damaged"
+}
