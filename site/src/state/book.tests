@@ -82,3 +82,12 @@ test "a tab with an unsaved license keeps its own list, and doesn't save it over
   expect tab.texts(css(".client")).has("Pier Coffee")
   expect tab.has_text(css(".alert"), "couldn't save") and tab.stored(:local, "ledger") == "damaged"
 }
+
+test "a tab with an unsaved license says that it misses another tab's, and doesn't erase them" {
+  tab = tab_with_an_unsaved_license()
+  grant_to(ask_for_billboards("2027-10-01", "2027-10-31"), "Harbor Tea")
+  remove_license(tab, "Halden Outdoor")
+  expect tab.has_text(css(".alert"), "a quote here may miss a license that another tab records")
+  tab.reload()
+  expect tab.texts(css(".client")).has("Harbor Tea")
+}

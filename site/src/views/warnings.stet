@@ -9,7 +9,8 @@ pub view StorageWarning() {
     </p>
   } else if book.has_save_failed {
     <p class="alert danger" role="alert">
-      "This browser couldn't save your licenses, so your changes may be lost when you leave."
+      "This browser couldn't save your licenses, so your changes may be lost when you leave, and "
+      "a quote here may miss a license that another tab records."
     </p>
   }
 }
