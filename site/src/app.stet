@@ -1,3 +1,4 @@
+import widgets/dialog
 import widgets/toasts
 import ./chart/timeline { Timeline }
 import ./state/book
@@ -17,6 +18,7 @@ view Page() {
       <Outcome/>
     </div>
     <Licenses/>
+    <dialog.ConfirmDialog/>
     <toasts.ToastList/>
   </main>
 }

@@ -1,6 +1,6 @@
 // Her ledger, which is saved in the browser and shared by its tabs.
 import storage
-import ../rules/ledger { License }
+import ../rules/ledger { Ledger, License }
 import ../rules/samples { sample_ledger }
 import ./today
 
@@ -34,4 +34,10 @@ pub fn grant(license: License) -> Grant {
 pub fn remove(id: Text) -> Removal {
   if not is_readable_now() { return :unreadable }
   if @saved.change(it => it.remove(id)) { :removed } else { :missing }
+}
+
+// Gives up on licenses that can't be read. Another tab may have begun a new list while she was
+// being asked, and that one is left alone.
+pub fn start_new_list() {
+  if not is_readable_now() { @saved.set(Ledger()) }
 }

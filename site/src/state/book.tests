@@ -59,6 +59,28 @@ test "once her licenses can be read again, they count and she can add to them" {
   expect tab.count(css(".client")) == 8
 }
 
+test "she can give up licenses that can't be read, for an empty list, but only by saying so" {
+  tab = quote_over_damage()
+  for control in ["Start a new list", "Cancel"] { tab.click(control) }
+  expect tab.stored(:local, "ledger") == "damaged"
+
+  for control in ["Start a new list", "Give them up"] { tab.click(control) }
+  grant_to(tab, "Pier Coffee")
+  tab.reload()
+  expect tab.texts(css(".client")) == ["Pier Coffee"] and tab.count(css(".alert")) == 0
+  expect tab.stored(:local, "ledger.unread") == "damaged"
+}
+
+test "a new list doesn't replace one that another tab began while she was being asked" {
+  (slow, quick) = (quote_over_damage(), quote_over_damage())
+  slow.click("Start a new list")
+  for control in ["Start a new list", "Give them up"] { quick.click(control) }
+  grant_to(quick, "Pier Coffee")
+  slow.click("Give them up")
+  slow.reload()
+  expect slow.texts(css(".client")) == ["Pier Coffee"]
+}
+
 fn tab_with_an_unsaved_license() -> BrowserTab {
   tab = ask_for_billboards("2027-09-01", "2027-09-30")
   tab.set_storage_full(true)

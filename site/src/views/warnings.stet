@@ -1,18 +1,34 @@
 // What she's told when her licenses can't be read or saved.
+import widgets/dialog
 import widgets/toasts
 import ../state/book
 
 pub view StorageWarning() {
   if book.is_unreadable {
-    <p class="alert danger" role="alert">
-      "Your saved licenses couldn't be read. These are the samples, so don't rely on a quote."
-    </p>
+    <div class="alert danger" role="alert">
+      <div class="row">
+        "Your saved licenses couldn't be read. These are the samples, so don't rely on a quote."
+        <button class="small end" on.click={ask_to_start_new_list()}>"Start a new list"</button>
+      </div>
+    </div>
   } else if book.has_save_failed {
     <p class="alert danger" role="alert">
       "This browser couldn't save your licenses, so your changes may be lost when you leave, and "
       "a quote here may miss a license that another tab records."
     </p>
   }
+}
+
+action ask_to_start_new_list() {
+  skip if running
+
+  is_sure = await dialog.confirm(
+    "Give up the licenses that can't be read?",
+    detail: "The new list is empty. Quotes will ignore your old licenses until you record them again.",
+    accept: "Give them up",
+    is_destructive: true,
+  )
+  if is_sure { book.start_new_list() }
 }
 
 pub fn say_nothing_changed() {
