@@ -4,7 +4,7 @@ import ./period { Day, Period }
 import ./rights { Rights }
 
 // Whether the same request, for the same number of days, could be granted from this start.
-spec fn is_free(ledger: Ledger, request: Rights, start: Day) -> Bool {
+pub spec fn is_free(ledger: Ledger, request: Rights, start: Day) -> Bool {
   period = request.period.starting(start) else return false
   every license in ledger.licenses {
     not Rights { ..request, period }.clashes_with(license.rights)

@@ -1,6 +1,6 @@
 // The answer to a complete request: a fee, or a refusal with the dates that would work.
 import ./fee { Fee, fee_for }
-import ./free_start { earliest_free }
+import ./free_start { earliest_free, is_free }
 import ./ledger { Ledger, License }
 import ./period { Day, Period }
 import ./rights { Rights }
@@ -28,6 +28,26 @@ pub fn decide(ledger: Ledger, request: Rights, today: Day) -> Verdict {
 fn free_before(ledger: Ledger, request: Rights, today: Day) -> Period? {
   period = try earliest_free(ledger, request, today)
   if period.first < request.period.first { period } else { none }
+}
+
+// The sooner offer is the earliest free start from today that's before the one that was asked for.
+pub proof fn sooner_offer_is_the_earliest(ledger: Ledger, request: Rights, today: Day) {
+  spec verdict = decide(ledger, request, today)
+
+  claim if verdict is :refused(refusal) and refusal.sooner is some(offer) {
+    today <= offer.first < request.period.first
+      and offer.days() == request.period.days()
+      and is_free(ledger, request, offer.first)
+  }
+
+  // It's made whenever there's such a start, and passes over none.
+  claim if verdict is :refused(refusal) {
+    every start: Day {
+      if today <= start < request.period.first and is_free(ledger, request, start) {
+        refusal.sooner is some(offer) and offer.first <= start
+      }
+    }
+  }
 }
 
 // She never offers a client other dates, only to have to refuse those too.

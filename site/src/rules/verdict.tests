@@ -1,4 +1,4 @@
-import ./examples { date, dates, day, exclusive }
+import ./examples { date, dates, day, exclusive, ledger_of }
 import ./samples { sample_ledger }
 
 // In the US & Canada, Halden holds January to August 2027, and Aster January to June 2028.
@@ -21,4 +21,18 @@ test "a gap before the dates that were asked for is offered too" {
   :refused(refusal) = verdict_on("2028-02-01", "2028-02-10") else panic("it was quoted")
   expect refusal.later == dates("2028-07-01", "2028-07-10")
   expect refusal.sooner == dates("2027-09-01", "2027-09-10")
+}
+
+fn sooner_offer_on(today: Str) -> Period? {
+  ledger = ledger_of([exclusive("2027-06-10", "2027-06-30")])
+  :refused(refusal) =
+    decide(ledger, exclusive("2027-06-08", "2027-06-10"), day(today)) else panic("it was quoted")
+  refusal.sooner
+}
+
+test "a sooner offer may begin today, even on the day before the request, but never in the past" {
+  expect sooner_offer_on("2027-06-01") == dates("2027-06-01", "2027-06-03")
+  expect sooner_offer_on("2027-06-07") == dates("2027-06-07", "2027-06-09")
+  expect sooner_offer_on("2027-06-08") is none
+  expect sooner_offer_on("2027-08-01") is none
 }
