@@ -46,6 +46,15 @@ pub fn Ledger.grant(edit self, license: License) {
 
 // Returns false if no license has this id.
 pub fn Ledger.remove(edit self, id: Str) -> Bool {
+  claim result == any license in old @licenses { license.id == id }
+  claim if not result { identical(self, old self) }
+
+  // One license with that id goes, and the rest keep their order.
+  spec held = old @licenses
+  claim if result {
+    any i in 0..held.size { held[i].id == id and @licenses == held[..i] + held[i + 1..] }
+  }
+
   claim every license in old @licenses { license.id == id or @licenses.has(license) }
 
   position = @licenses.find_where(license => license.id == id) else return false
