@@ -27,7 +27,10 @@ fn is_readable_now() -> Bool {
 // The clash is checked against what's saved now, since another tab may have granted something.
 pub fn grant(license: License) -> Grant {
   if not is_readable_now() { return :unreadable }
-  @saved.change(it => it.grant(license)) catch _ { return :taken }
+  @saved.change(it => {
+    // Undo may find that its license is back already.
+    if not it.licenses.any(held => held.id == license.id) { it.grant(license) }
+  }) catch _ { return :taken }
   :granted
 }
 

@@ -44,6 +44,16 @@ test "Undo can't bring back a license whose rights have been granted since" {
   expect not tab.texts(css(".client")).has("Halden Outdoor")
 }
 
+test "Undo doesn't list a license twice if it has come back meanwhile" {
+  tab = open_tab("/")
+  remove_license(tab, "Larkspur Books")
+
+  // Clearing the browser's data brings the samples back.
+  tab.store(:local, "ledger", none)
+  tab.click("Undo")
+  expect tab.count(css(".client", text: "Larkspur Books")) == 1
+}
+
 test "once every sample is removed, they stay away" {
   tab = open_tab("/")
   for client in tab.texts(css(".client")) { remove_license(tab, client) }
