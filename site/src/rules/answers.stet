@@ -2,8 +2,11 @@
 import json { Json }
 import time { Date }
 import ./fee { fee_for }
-import ./period { Period, between }
+import ./period { Day, Period, between }
 import ./rights { Placement, PrintRun, Region, Rights, Territory, Usage, Use }
+
+// Earlier dates count as half typed.
+pub const start_of_year_1000: Day = -354_285
 
 pub table Question | label: Str    | prompt: Str {
   use              | "Use"         | "How will the picture be used?"
@@ -92,6 +95,18 @@ pub fn Answers.request(self) -> Rights? {
       and @last_day?.day_number() == rights.period.last
   }
 
+  // Answers that are complete, with their dates in order, always make a request.
+  spec has_usage = if @use == :editorial {
+    @print_run is not none
+  } else {
+    @use == :advertising and @placement is not none
+  }
+
+  spec has_dates = (@first_day, @last_day) is (some(first), some(last))
+    and start_of_year_1000 <= first.day_number() <= last.day_number()
+  claim (result is not none)
+    == (has_usage and has_dates and @regions.size > 0 and @is_exclusive is not none)
+
   Rights {
     usage: try @usage(),
     territory: try Territory.of(@regions),
@@ -107,12 +122,21 @@ pub fn Answers.draft(self) -> Rights? {
 }
 
 pub fn Answers.set_region(edit self, region: Region, is_chosen: Bool) {
+  claim @regions.has(region) == is_chosen
+  claim every other: Region {
+    other == region or @regions.has(other) == (old @regions).has(other)
+  }
+
+  claim identical(self, Answers { ..old self, regions: @regions })
+
   @regions.retain(other => other != region)
   if is_chosen { @regions.push(region) }
 }
 
 pub fn Answers.set_period(edit self, period: Period) {
   claim identical(self, Answers { ..old self, first_day: @first_day, last_day: @last_day })
+  claim @first_day?.day_number() == period.first and @last_day?.day_number() == period.last
+  claim if period.first >= start_of_year_1000 { @period() == period }
 
   @first_day = Date.from_day_number(period.first)
   @last_day = Date.from_day_number(period.last)

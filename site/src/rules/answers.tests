@@ -1,4 +1,6 @@
-import ./examples { date, dates, exclusive }
+import ./examples { date, dates, day, exclusive }
+
+expect start_of_year_1000 == day("1000-01-01")
 
 test "each use leads to its own question, and both lead on to territory" {
   expect Answers {}.next_question() == :use
