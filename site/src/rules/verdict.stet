@@ -1,4 +1,5 @@
 // The answer to a complete request: a fee, or a refusal with the dates that would work.
+import ./answers { Answers, start_of_year_1000 }
 import ./fee { Fee, fee_for }
 import ./free_start { earliest_free, is_free }
 import ./ledger { Ledger, License }
@@ -56,4 +57,25 @@ pub proof fn offered_dates_are_quoted(ledger: Ledger, request: Rights, today: Da
       and (refusal.later == period or refusal.sooner == period) {
     decide(ledger, Rights { ..request, period }, today) == :quoted(fee_for(request))
   }
+}
+
+// Taking an offer loses none of her answers. They make the same request, on the dates offered.
+pub proof fn taking_an_offer_keeps_the_request(
+  answers: Answers,
+  ledger: Ledger,
+  today: Day,
+  offer: Period,
+) {
+  require today >= start_of_year_1000
+  claim if answers.request() is some(request)
+      and decide(ledger, request, today) is :refused(refusal)
+      and (refusal.later == offer or refusal.sooner == offer) {
+    after_taking(answers, offer).request() == Rights { ..request, period: offer }
+  }
+}
+
+spec fn after_taking(answers: Answers, offer: Period) -> Answers {
+  var moved = answers
+  moved.set_period(offer)
+  moved
 }

@@ -30,7 +30,10 @@ pub fn grant(license: License) -> Grant {
   @saved.change(it => {
     // Undo may find that its license is back already.
     if not it.licenses.any(held => held.id == license.id) { it.grant(license) }
-  }) catch _ { return :taken }
+  }) catch _ {
+    return :taken
+  }
+
   :granted
 }
 

@@ -32,6 +32,9 @@ pub fn start_over() {
   advance()
 }
 
+// Clears a request that has become a license. It has its own name so that app.stet can say when.
+pub fn finish() { start_over() }
+
 pub fn choose_use(use: Use) {
   @saved.change(it => it.use = use)
   advance()

@@ -29,7 +29,7 @@ fn record(license: License) {
   match book.grant(license) {
     :granted => {
       toasts.show("Added {license.client} to your licenses.")
-      form.start_over()
+      form.finish()
     }
     :taken =>
       toasts.show("Another tab has just granted rights that clash with these.", kind: :error)

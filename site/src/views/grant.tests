@@ -49,6 +49,8 @@ test "a tab that hasn't heard of a grant still can't grant the same rights" {
   expect tab.is_visible("Another tab has just granted rights that clash with these.")
   expect tab.texts(css(".clash-reason strong")) == ["Pier Coffee"]
   expect tab.stored(:local, "ledger") == after
+  expect answers_shown(tab)
+    == ["Advertising", "Billboards and transit", "US & Canada", "Sep 1 – Sep 30, 2027", "Exclusive"]
 }
 
 test "the samples keep their dates as the months go by" {

@@ -1,10 +1,14 @@
 // The list of questions. One is open at a time, and each that's answered folds into a line.
 import ../rules/answers { Answers, Question }
+import ../rules/ledger { Ledger }
 import ../rules/wording
 import ../state/form
 import ./questions { QuestionBody }
 
 pub view Questionnaire() {
+  // It never asks for a verdict or its clashes, so a refusal can't make it drop an answer.
+  claim never uses Ledger.clashes
+
   <section aria-label="The request">
     <header class="section-head">
       <h2 class="kicker">"The request"</h2>
