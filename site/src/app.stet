@@ -9,18 +9,21 @@ import ./views/outcome { Outcome }
 import ./views/questionnaire { Questionnaire }
 import ./views/warnings { StorageWarning }
 
-// A refusal keeps her answers. They're changed only by saving, and outside the questionnaire the
-// page can only move their dates, or clear them once a license has been granted.
+// A refusal keeps her answers. Outside the questionnaire, the page can only move their dates, or
+// clear them once a license has been granted.
 claim before form.finish() { book.grant returned :granted }
 
+// Licenses that can't be read are never saved over, unless she agrees to give them up.
+claim before book.save(_) { book.is_readable_now returned true }
+claim before book.start_new_list() { dialog.confirm returned true }
+
+// Her answers and licenses change only by being saved, so there's no way around those rules.
 claim never uses Storage.set except [
   Questionnaire,
   form.set_period,
   form.finish,
-  book.grant,
-  book.remove,
+  book.save,
   book.start_new_list,
-  book.keep_the_samples,
 ]
 
 view Page() {

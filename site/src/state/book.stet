@@ -15,7 +15,9 @@ pub live has_save_failed = @saved.has_failed
 
 // The samples are dated from today, so they'd move every month if they weren't saved at once.
 task keep_the_samples {
-  if is_readable_now() and @saved.found is none { @saved.set(@ledger) }
+  if is_readable_now() and @saved.found is none {
+    save(_ => {})
+  }
 }
 
 // The samples stand in for licenses that can't be read, so a change would save them in their place.
@@ -24,10 +26,15 @@ fn is_readable_now() -> Bool {
   not @saved.is_unreadable
 }
 
+// Every change goes through here, and app.stet claims that the check above comes first.
+fn save<R: Owned, E>(change: pure fn(edit Ledger) -> R fails E) -> R fails E {
+  @saved.change(change)
+}
+
 // The clash is checked against what's saved now, since another tab may have granted something.
 pub fn grant(license: License) -> Grant {
   if not is_readable_now() { return :unreadable }
-  @saved.change(it => {
+  save(it => {
     // Undo may find that its license is back already.
     if not it.licenses.any(held => held.id == license.id) { it.grant(license) }
   }) catch _ {
@@ -39,7 +46,7 @@ pub fn grant(license: License) -> Grant {
 
 pub fn remove(id: Text) -> Removal {
   if not is_readable_now() { return :unreadable }
-  if @saved.change(it => it.remove(id)) { :removed } else { :missing }
+  if save(it => it.remove(id)) { :removed } else { :missing }
 }
 
 // Gives up on licenses that can't be read. Another tab may have begun a new list while she was

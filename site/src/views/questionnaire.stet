@@ -9,6 +9,20 @@ pub view Questionnaire() {
   // It never asks for a verdict or its clashes, so a refusal can't make it drop an answer.
   claim never uses Ledger.clashes
 
+  // app.stet lets it save, and this keeps that to her answers.
+  claim never uses Storage.set except [
+    form.choose_use,
+    form.choose_print_run,
+    form.choose_placement,
+    form.choose_exclusivity,
+    form.set_region,
+    form.set_worldwide,
+    form.set_first_day,
+    form.set_last_day,
+    form.set_period,
+    form.start_over,
+  ]
+
   <section aria-label="The request">
     <header class="section-head">
       <h2 class="kicker">"The request"</h2>
