@@ -1,9 +1,11 @@
 // Steps that the page tests share. Their clock starts on March 1, 2027.
-import test_tabs { BrowserTab, css, open_tab }
+import test_tabs { BrowserTab, css, open_blank_tab }
 
 // Asks for billboards in the US & Canada, and stops with the dates question open.
-pub fn open_at_dates() -> BrowserTab {
-  tab = open_tab("/")
+pub fn open_at_dates(zone: Str = "UTC") -> BrowserTab {
+  tab = open_blank_tab()
+  tab.set_time_zone(zone)
+  tab.visit("/")
   for control in ["Advertising", "Billboards and transit", "US & Canada", "Continue"] {
     tab.click(control)
   }
