@@ -80,6 +80,36 @@ pub fn fee_for(rights: Rights) -> Fee {
   Fee { base, territory, term, exclusivity, total: subtotal + exclusivity.amount }
 }
 
+// Whether a line is its percentage of those above it, to the nearest dollar. A half rounds up.
+spec fn is_share(line: Surcharge, above: Int) -> Bool {
+  -50 < line.amount * 100 - above * line.percent <= 50
+}
+
+// The surcharges are those in README.md. The figures are repeated so that no slip changes both.
+pub proof fn surcharges_follow_the_rate_card(rights: Rights) {
+  spec fee = fee_for(rights)
+  spec days = rights.period.last - rights.period.first + 1
+
+  claim is_share(fee.territory, fee.base)
+    and is_share(fee.term, fee.base + fee.territory.amount)
+    and is_share(fee.exclusivity, fee.base + fee.territory.amount + fee.term.amount)
+
+  claim fee.base == base_rate(rights.usage)
+  claim fee.territory.percent == 20 * (Region.all.count(it => rights.territory.has(it)) - 1)
+  claim fee.term.percent == match days {
+    1..=31 => 0
+    32..=92 => 25
+    93..=184 => 50
+    else => 80 + 40 * ((days - 1) / 366)
+  }
+
+  claim fee.exclusivity.percent == match (rights.is_exclusive, rights.usage) {
+    (false, _) => 0
+    (true, :editorial(_)) => 50
+    (true, :advertising(_)) => 100
+  }
+}
+
 pub proof fn moving_keeps_the_fee(rights: Rights, start: Int) {
   claim if rights.period.starting(start) is some(period) {
     fee_for(Rights { ..rights, period }) == fee_for(rights)
