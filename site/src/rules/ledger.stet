@@ -44,6 +44,20 @@ pub fn Ledger.grant(edit self, license: License) {
   @licenses.push(license)
 }
 
+// Undo may find that its license is back already.
+pub fn Ledger.grant_once(edit self, license: License) {
+  spec held = old @licenses
+  claim fails
+    == (not held.has(license) and any other in held { license.rights.clashes_with(other.rights) })
+  claim if fails or held.has(license) {
+    identical(self, old self)
+  } else {
+    @licenses == held + [license]
+  }
+
+  if not @licenses.has(license) { @grant(license) }
+}
+
 // Returns false if no license has this id.
 pub fn Ledger.remove(edit self, id: Str) -> Bool {
   claim result == any license in old @licenses { license.id == id }

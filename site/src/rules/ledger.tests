@@ -23,6 +23,13 @@ test "removing a license frees its rights" {
   expect ledger.licenses.map(held => held.client) == ["1", "Next"]
 }
 
+test "a license is only taken for one that's listed if more than its id matches" {
+  first = license("Pier", non_exclusive("2027-06-01", "2027-06-30"))
+  var ledger = Ledger()
+  for next in [first, first, License { ..first, client: "Harbor" }] { ledger.grant_once(next) }
+  expect ledger.licenses.map(held => held.client) == ["Pier", "Harbor"]
+}
+
 test "a saved ledger that was edited to hold a clash can't be read" {
   june = non_exclusive("2027-06-01", "2027-06-30")
   saved = json.encode(ledger_of([june, june]))

@@ -34,13 +34,7 @@ fn save<R: Owned, E>(change: pure fn(edit Ledger) -> R fails E) -> R fails E {
 // The clash is checked against what's saved now, since another tab may have granted something.
 pub fn grant(license: License) -> Grant {
   if not is_readable_now() { return :unreadable }
-  save(it => {
-    // Undo may find that its license is back already.
-    if not it.licenses.any(held => held.id == license.id) { it.grant(license) }
-  }) catch _ {
-    return :taken
-  }
-
+  save(it => it.grant_once(license)) catch _ { return :taken }
   :granted
 }
 
