@@ -1,0 +1,201 @@
+// The whole page, in two tabs, against a plain model that's written from the brief and README.md.
+// This checks what the proofs can't: that the views feed the rules and show their answers. So it
+// imports nothing from rules/.
+import random
+import test_tabs { BrowserTab, css, open_blank_tab, open_tab }
+import ./views/steps { answers_shown, grant_to, remove_license }
+
+with test_tabs
+
+table Purpose | use: Str      | detail: Str              | base: Int | exclusive_percent: Int {
+  newsletter  | "Editorial"   | "Up to 10,000 copies"    | 180       | 50
+  banner      | "Advertising" | "Web and social media"   | 750       | 100
+  billboard   | "Advertising" | "Billboards and transit" | 2600      | 100
+}
+
+const places: List<Text> = ["US & Canada", "Asia-Pacific"]
+
+type Reach = both | west | east
+
+// Days are those of March 2027, and today is the 1st. They're few, so that requests often meet.
+type Start = Int where 1 <= it <= 5
+type Length = Int where 2 <= it <= 3
+
+data Wish { purpose: Purpose, reach: Reach, length: Length, is_shared: Bool }
+data Request { wish: Wish, first: Int }
+data Held { client: Text, request: Request }
+
+type Reaction = take_later | take_sooner | reload | remove_a_clash
+data Round { is_in_second_tab: Bool, wish: Wish, first: Start, reaction: Reaction }
+
+fn Wish.regions(self) -> List<Text> {
+  match @reach {
+    :both => places
+    :west => [places[0]]
+    :east => [places[1]]
+  }
+}
+
+fn Wish.exclusivity(self) -> Text {
+  if @is_shared { "Non-exclusive" } else { "Exclusive" }
+}
+
+fn Wish.fee(self) -> Int {
+  subtotal = if @reach == :both { @purpose.base * 6 / 5 } else { @purpose.base }
+  if @is_shared { subtotal } else { subtotal + subtotal * @purpose.exclusive_percent / 100 }
+}
+
+fn Request.last(self) -> Int { @first + @wish.length - 1 }
+
+// Each use, region and day that it covers.
+fn Request.cells(self) -> List<Text> {
+  @wish.regions().flat_map(region => {
+    List.filled_by(@wish.length, i => "{@wish.purpose.use} {region} {@first + i}")
+  })
+}
+
+fn Request.rivals(self, granted: [Held]) -> List<Text> {
+  granted
+    .filter(held => not (held.request.wish.is_shared and @wish.is_shared))
+    .filter(held => held.request.cells().any(cell => @cells().has(cell)))
+    .map(held => held.client)
+}
+
+fn Request.free_start(self, granted: [Held], from: Int, until: Int) -> Int? {
+  for first in from..until {
+    if Request { ..self, first }.rivals(granted).is_empty() { return first }
+  }
+
+  none
+}
+
+fn Request.later(self, granted: [Held]) -> Int? { @free_start(granted, @first, 32) }
+
+fn Request.sooner(self, granted: [Held]) -> Int? { @free_start(granted, 1, @first) }
+
+// If the tab has a request already, this changes each answer, which may abandon a branch.
+fn answer(tab: BrowserTab, request: Request) {
+  wish = request.wish
+  reopen(tab, "use")
+  tab.click(wish.purpose.use)
+  reopen(tab, if wish.purpose == :newsletter { "print run" } else { "placement" })
+  tab.click(wish.purpose.detail)
+  reopen(tab, "territory")
+  for place in places {
+    if tab.is_checked(place) != wish.regions().has(place) { tab.click(place) }
+  }
+
+  tab.click("Continue")
+  reopen(tab, "dates")
+  tab.type("First day", "2027-03-{request.first.zero_pad(2)}")
+  tab.type("Last day", "2027-03-{request.last().zero_pad(2)}")
+  tab.click("Continue")
+  reopen(tab, "exclusivity")
+  tab.click(wish.exclusivity())
+}
+
+fn reopen(tab: BrowserTab, question: Str) {
+  if tab.is_visible("Change {question}") { tab.click("Change {question}") }
+}
+
+fn in_words(day: Int?) -> List<Text> { [day].filter_map(it => it).map(it => "March {it}, 2027") }
+
+fn expect_shown(tab: BrowserTab, asked: Request?, granted: [Held]) {
+  expect tab.texts(css(".client")).sorted() == granted.map(held => held.client)
+  request = asked else {
+    expect answers_shown(tab).is_empty()
+    return
+  }
+
+  wish = request.wish
+  expect answers_shown(tab) == [
+    "{wish.purpose.use}",
+    "{wish.purpose.detail}",
+    wish.regions().join(", "),
+    "Mar {request.first} – Mar {request.last()}, 2027",
+    wish.exclusivity(),
+  ]
+
+  rivals = request.rivals(granted)
+  expect tab.texts(css(".clash-reason strong")) == rivals
+  expect tab.texts(css(".clashing strong")).sorted() == rivals
+  if rivals.is_empty() {
+    expect tab.texts(css(".total")) == ["Fee ${wish.fee().with_commas()}"]
+  } else {
+    expect tab.count(css(".total")) == 0
+    expect tab.texts(css(".free-start")) == in_words(request.later(granted))
+    expect tab.texts(css(".sooner strong")) == in_words(request.sooner(granted))
+  }
+}
+
+// What she does about a refusal.
+fn react(tab: BrowserTab, reaction: Reaction, edit request: Request, edit granted: List<Held>) {
+  rival = copy request.rivals(granted).first() else return
+  match reaction {
+    :take_later => {
+      request.first = request.later(granted) else panic("March is full")
+      tab.click("Quote from that day")
+    }
+    :take_sooner => {
+      request.first = request.sooner(granted) else return
+      tab.click("Quote from the sooner day")
+    }
+    :reload => tab.reload()
+    :remove_a_clash => {
+      granted.retain(held => held.client != rival)
+      remove_license(tab, rival)
+    }
+  }
+}
+
+fn play(rounds: [Round]) {
+  open_blank_tab().store(:local, "ledger", `{"licenses":[]}`)
+  tabs = [open_tab("/"), open_tab("/")]
+  var asked: List<Request?> = [none, none], granted = List<Held>()
+  for number, round in rounds {
+    at = if round.is_in_second_tab { 1 } else { 0 }
+    var request = Request { wish: round.wish, first: round.first }
+    answer(tabs[at], request)
+    expect_shown(tabs[at], request, granted)
+    react(tabs[at], round.reaction, edit request, edit granted)
+    expect_shown(tabs[at], request, granted)
+
+    asked[at] = request
+    if request.rivals(granted).is_empty() and round.reaction != :reload {
+      grant_to(tabs[at], "Client {number}")
+      granted.push(Held { client: "Client {number}", request })
+      asked[at] = none
+    }
+
+    for i, tab in tabs { expect_shown(tab, asked[i], granted) }
+  }
+}
+
+// A round takes about a second, so a few long sessions stand in for hundreds of generated ones.
+test "two tabs agree with a plain model" {
+  set_time_limit(120s)
+  var dice = random.new(each(1, 2, 3, 4))
+  play(List.filled_by(10, _ => Round {
+    is_in_second_tab: dice.below(2) == 0,
+    wish: Wish {
+      purpose: Purpose.all[dice.below(3)],
+      reach: Reach.all[dice.below(3)],
+      length: 2 + dice.below(2),
+      is_shared: dice.below(2) == 0,
+    },
+    first: 1 + dice.below(5),
+    reaction: Reaction.all[dice.below(4)],
+  }))
+}
+
+test "they agree on each reaction to a refusal that comes after a change of branch" {
+  set_time_limit(120s)
+  wish = Wish { purpose: :billboard, reach: :both, length: 2, is_shared: false }
+  round = Round { is_in_second_tab: true, wish, first: 4, reaction: :reload }
+  play([
+    round,
+    Round { ..round, is_in_second_tab: false, reaction: :take_later },
+    Round { ..round, wish: Wish { ..wish, purpose: :newsletter } },
+    Round { ..round, first: 5, reaction: Reaction.all[each(0..4)] },
+  ])
+}
