@@ -36,3 +36,12 @@ test "a saved ledger that was edited to hold a clash can't be read" {
   expect json.try_decode<Ledger>(saved) == ledger_of([june, june])
   expect json.try_decode<Ledger>(saved.replace("false", "true")) is none
 }
+
+test "any ledger reads back as it was saved" (licenses: List<License>) {
+  var ledger = Ledger()
+  for next in licenses {
+    ledger.grant(next) catch _ { continue }
+  }
+
+  expect json.try_decode<Ledger>(json.encode(ledger)) == ledger
+}

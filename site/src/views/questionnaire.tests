@@ -60,6 +60,19 @@ test "dates in the wrong order are explained, and kept for her to mend" {
   expect tab.is_visible("1 day, counting both ends.") and tab.is_enabled("Continue")
 }
 
+test "a year that's half typed is explained, and isn't quoted" {
+  tab = ask_for_billboards("2026-09-01", "2026-09-30")
+  expect tab.count(css("#outcome")) == 1
+  tab.click("Change dates")
+  tab.type("First day", "0202-09-01")
+  expect tab.is_visible("Give both days, or pick a length.") and tab.count(css("#outcome")) == 0
+
+  // The field takes such a year for no date at all, but the arrow keys can reach one.
+  tab.type("First day", "1000-01-01")
+  tab.press_in(css(".request .bar"), "left")
+  expect tab.is_visible("Give the year in full.") and tab.count(css("#outcome")) == 0
+}
+
 test "a length counts from the first day, or from today if there's none" {
   tab = open_at_dates()
   tab.click("3 months")
