@@ -37,6 +37,13 @@ test "a saved ledger that was edited to hold a clash can't be read" {
   expect json.try_decode<Ledger>(saved.replace("false", "true")) is none
 }
 
+test "nor can one with an empty territory, or with dates out of order" {
+  june = exclusive("2027-06-01", "2027-06-30")
+  saved = json.encode(ledger_of([june]))
+  expect json.try_decode<Ledger>(saved.replace(`["europe"]`, "[]")) is none
+  expect json.try_decode<Ledger>(saved.replace("{june.period.last}", "0")) is none
+}
+
 test "any ledger reads back as it was saved" (licenses: List<License>) {
   var ledger = Ledger()
   for next in licenses {
