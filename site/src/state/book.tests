@@ -18,6 +18,13 @@ fn expect_damage_left_alone(tab: BrowserTab) {
   expect tab.has_text(css(".alert"), "couldn't be read")
 }
 
+test "rights that she has sold aren't quoted again while her licenses can't be read" {
+  grant_to(ask_for_billboards("2027-09-01", "2027-09-30", exclusivity: "Exclusive"), "Pier Coffee")
+  tab = quote_over_damage()
+  expect tab.texts(css("#verdict")) == ["Can't be checked"]
+  expect tab.count(css("#outcome button")) == 0
+}
+
 test "a license isn't recorded over ones that can't be read, and her answers are kept" {
   tab = quote_over_damage()
   grant_to(tab, "Pier Coffee")
