@@ -9,7 +9,8 @@ pub type Removal = removed | missing | unreadable
 
 live saved = storage.slot("ledger", sample_ledger(today.date), shows_notice: false)
 
-pub live ledger = @saved.value
+// This is none while her licenses can't be read, so that no other list is ever taken for hers.
+pub live ledger: Ledger? = if @saved.is_unreadable { none } else { @saved.value }
 pub live is_unreadable = @saved.is_unreadable
 pub live has_save_failed = @saved.has_failed
 
