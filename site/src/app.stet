@@ -32,10 +32,10 @@ view Page() {
     <StorageWarning/>
     <div class="desk">
       <Questionnaire/>
-      <Timeline/>
+      if book.ledger is some(ledger) { <Timeline ledger={ledger}/> }
       <Outcome/>
     </div>
-    <Licenses/>
+    if book.ledger is some(ledger) { <Licenses ledger={ledger}/> }
     <dialog.ConfirmDialog/>
     <toasts.ToastList/>
   </main>

@@ -1,16 +1,15 @@
 // The granted licenses, in a lane for each use.
-import ../rules/ledger { License }
+import ../rules/ledger { Ledger, License }
 import ../rules/rights { Use }
 import ../rules/wording { date_range, exclusivity_label, territory_label }
-import ../state/book
 import ../state/form
 import ../state/today
 import ./commentary
 import ./marks { Annotation, Band, Bar, Caption }
 import ./scale { Scale }
 
-pub view Lane(scale: Scale, use: Use) {
-  live licenses = book.ledger.licenses
+pub view Lane(ledger: Ledger, scale: Scale, use: Use) {
+  live licenses = ledger.licenses
     .filter(it => it.rights.use() == use and it.rights.period.overlaps(scale.shown))
     .sorted_by(it => it.rights.period.first)
 

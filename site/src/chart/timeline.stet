@@ -1,8 +1,8 @@
 // The chart as a whole.
+import ../rules/ledger { Ledger }
 import ../rules/period { Period }
 import ../rules/rights { Use }
 import ../rules/verdict { decide }
-import ../state/book
 import ../state/form
 import ../state/today
 import ./commentary { headline }
@@ -13,24 +13,24 @@ import ./request { RequestLane }
 import ./scale { scale_for }
 
 // The free periods to draw under a request that's refused.
-fn free_periods() -> List<Period> {
+fn free_periods(ledger: Ledger) -> List<Period> {
   request = form.answers.request() else return []
-  :refused(refusal) = decide(book.ledger, request, today.date.day_number()) else return []
+  :refused(refusal) = decide(ledger, request, today.date.day_number()) else return []
   [refusal.sooner, refusal.later].filter_map(it => it)
 }
 
-pub view Timeline() {
-  live offers = free_periods()
+pub view Timeline(ledger: Ledger) {
+  live offers = free_periods(ledger)
   live scale = drag.held_scale
     else scale_for(today.date, [form.answers.period()].filter_map(it => it) + @offers)
-  live out_of_view = book.ledger.licenses.count(it => not it.rights.period.overlaps(@scale.shown))
+  live out_of_view = ledger.licenses.count(it => not it.rights.period.overlaps(@scale.shown))
 
   <figure aria-label="Timeline of rights">
     <header class="section-head">
       <h2 class="kicker">"Who holds what, and when"</h2>
       <Legend/>
     </header>
-    <p class="headline" aria-live="polite">{headline(form.answers, book.ledger)}</p>
+    <p class="headline" aria-live="polite">{headline(form.answers, ledger)}</p>
     <div id="plot">
       <Axis scale={@scale} today={today.date.day_number()}/>
       if form.answers.period() is some(period) {
@@ -39,7 +39,7 @@ pub view Timeline() {
       <RequestLane scale={@scale} offers={@offers}/>
       // The lane that the request could clash in goes next to it.
       for use in Use.all.sorted_by(it => form.answers.use != it) {
-        <Lane scale={@scale} use={use}/>
+        <Lane ledger={ledger} scale={@scale} use={use}/>
       }
     </div>
     <figcaption class="hint">

@@ -11,7 +11,6 @@ live saved = storage.slot("ledger", sample_ledger(today.date), shows_notice: fal
 
 // This is none while her licenses can't be read, so that no other list is ever taken for hers.
 pub live ledger: Ledger? = if @saved.is_unreadable { none } else { @saved.value }
-pub live is_unreadable = @saved.is_unreadable
 pub live has_save_failed = @saved.has_failed
 
 // The samples are dated from today, so they'd move every month if they weren't saved at once.

@@ -5,7 +5,7 @@ with test_tabs
 
 const nothing_changed = "Nothing was changed, since your saved licenses couldn't be read."
 
-fn quote_over_damage() -> BrowserTab {
+fn ask_over_damage() -> BrowserTab {
   open_blank_tab().store(:local, "ledger", "damaged")
   ask_for_billboards("2027-09-01", "2027-09-30")
 }
@@ -20,20 +20,32 @@ fn expect_damage_left_alone(tab: BrowserTab) {
 
 test "rights that she has sold aren't quoted again while her licenses can't be read" {
   grant_to(ask_for_billboards("2027-09-01", "2027-09-30", exclusivity: "Exclusive"), "Pier Coffee")
-  tab = quote_over_damage()
+  tab = ask_over_damage()
   expect tab.texts(css("#verdict")) == ["Can't be checked"]
   expect tab.count(css("#outcome button")) == 0
 }
 
+test "no damage leaves a verdict, a chart or a list, whenever it comes, and her answers stay" {
+  tab = ask_for_billboards(each("2027-08-01", "2027-09-01"), "2027-09-30")
+  tab.store(:local, "ledger", each("", "null", `{}`, `{"licenses":[{"id":"a"}]}`))
+  if each(false, true) { tab.reload() }
+  expect tab.texts(css("#verdict, .total, .headline, .bar, .client")) == ["Can't be checked"]
+  expect answers_shown(tab).size == 5
+}
+
 test "a license isn't recorded over ones that can't be read, and her answers are kept" {
-  tab = quote_over_damage()
+  tab = ask_for_billboards("2027-09-01", "2027-09-30")
+  sound = tab.stored(:local, "ledger")
+  tab.store(:local, "ledger", "damaged", is_heard: false)
   grant_to(tab, "Pier Coffee")
+  expect tab.stored(:local, "ledger") == "damaged"
+  tab.store(:local, "ledger", sound)
   expect answers_shown(tab).size == 5 and tab.value("Client's name") == "Pier Coffee"
-  expect_damage_left_alone(tab)
 }
 
 test "removing a sample doesn't save the others over licenses that can't be read" {
-  tab = quote_over_damage()
+  tab = open_tab("/")
+  tab.store(:local, "ledger", "damaged", is_heard: false)
   remove_license(tab, "Halden Outdoor")
   expect_damage_left_alone(tab)
 }
@@ -57,17 +69,17 @@ test "a tab that hasn't heard of the damage doesn't save over it either" {
 test "once her licenses can be read again, they count and she can add to them" {
   grant_to(ask_for_billboards("2027-09-01", "2027-09-30", exclusivity: "Exclusive"), "Pier Coffee")
   sound = open_tab("/").stored(:local, "ledger")
-  tab = quote_over_damage()
-  grant_to(tab, "Harbor Tea")
+  tab = ask_over_damage()
 
   tab.store(:local, "ledger", sound)
   expect tab.count(css(".alert")) == 0 and tab.texts(css(".clash-reason strong")) == ["Pier Coffee"]
-  for control in ["Quote from that day", "Record as granted"] { tab.click(control) }
+  tab.click("Quote from that day")
+  grant_to(tab, "Harbor Tea")
   expect tab.count(css(".client")) == 8
 }
 
 test "she can give up licenses that can't be read, for an empty list, but only by saying so" {
-  tab = quote_over_damage()
+  tab = ask_over_damage()
   for control in ["Start a new list", "Cancel"] { tab.click(control) }
   expect tab.stored(:local, "ledger") == "damaged"
 
@@ -79,7 +91,7 @@ test "she can give up licenses that can't be read, for an empty list, but only b
 }
 
 test "a new list doesn't replace one that another tab began while she was being asked" {
-  (slow, quick) = (quote_over_damage(), quote_over_damage())
+  (slow, quick) = (ask_over_damage(), ask_over_damage())
   slow.click("Start a new list")
   for control in ["Start a new list", "Give them up"] { quick.click(control) }
   grant_to(quick, "Pier Coffee")

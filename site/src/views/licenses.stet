@@ -3,7 +3,7 @@ import fields
 import extra/data_table
 import widgets/dialog
 import widgets/toasts
-import ../rules/ledger { License }
+import ../rules/ledger { Ledger, License }
 import ../rules/quote
 import ../rules/wording
 import ../state/book
@@ -40,7 +40,7 @@ fn row_for(license: License) -> Row {
   }
 }
 
-pub view Licenses() {
+pub view Licenses(ledger: Ledger) {
   var opened: Text? = none
 
   live columns = [
@@ -52,12 +52,8 @@ pub view Licenses() {
     data_table.column("exclusivity", "Exclusivity"),
     data_table.column("fee", "Fee", numeric: true),
   ]
-  live table = data_table.table(
-    book.ledger.licenses.map(row_for),
-    row => row.id,
-    @columns,
-    default_sort: "first",
-  )
+  live table =
+    data_table.table(ledger.licenses.map(row_for), row => row.id, @columns, default_sort: "first")
 
   <section id="licenses" tabindex="-1" aria-label="Your licenses">
     <header class="section-head">
@@ -79,8 +75,8 @@ pub view Licenses() {
         }
       }
     </data_table.Table>
-    if book.ledger.licenses.size > rows_without_footer { <data_table.Footer table={@table}/> }
-    if book.ledger.licenses.first_where(it => it.id == @opened) is some(license) {
+    if ledger.licenses.size > rows_without_footer { <data_table.Footer table={@table}/> }
+    if ledger.licenses.first_where(it => it.id == @opened) is some(license) {
       <LicenseDialog license={license} on.close={@opened = none}/>
     }
   </section>

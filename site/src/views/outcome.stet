@@ -16,11 +16,23 @@ pub view Outcome() {
   request = form.answers.request() else return
 
   <section id="outcome" tabindex="-1" aria-labelledby="verdict">
-    match decide(book.ledger, request, today.date.day_number()) {
-      :quoted(fee) => <Quote request={request} fee={fee}/>
-      :refused(refusal) => <Refused request={request} refusal={refusal}/>
+    if book.ledger is some(ledger) {
+      match decide(ledger, request, today.date.day_number()) {
+        :quoted(fee) => <Quote request={request} fee={fee}/>
+        :refused(refusal) => <Refused request={request} refusal={refusal}/>
+      }
+    } else {
+      <Unchecked/>
     }
   </section>
+}
+
+view Unchecked() {
+  <header class="section-head"><h2 id="verdict" class="kicker">"Can't be checked"</h2></header>
+  <p class="prose">
+    "Until your licenses can be read, there's no telling whether these rights are free. "
+    "Your answers are kept."
+  </p>
 }
 
 view Quote(request: Rights, fee: Fee) {

@@ -4,10 +4,10 @@ import widgets/toasts
 import ../state/book
 
 pub view StorageWarning() {
-  if book.is_unreadable {
+  if book.ledger is none {
     <div class="alert danger" role="alert">
       <div class="row">
-        "Your saved licenses couldn't be read. These are the samples, so don't rely on a quote."
+        "Your saved licenses couldn't be read, so no request can be quoted."
         <button class="small end" on.click={ask_to_start_new_list()}>"Start a new list"</button>
       </div>
     </div>
