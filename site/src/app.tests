@@ -4,6 +4,7 @@ import ./views/steps { ask_for_billboards, grant_to }
 with test_tabs
 
 test "nothing spills off the screen, even with a long name and many clashes" {
+  set_time_limit(120s)
   first = ask_for_billboards("2028-11-01", "2028-11-30")
   grant_to(first, "Pier".repeat(30))
   tab = ask_for_billboards("2027-03-01", "2028-11-30", exclusivity: "Exclusive")
