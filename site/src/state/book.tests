@@ -90,6 +90,13 @@ test "she can give up licenses that can't be read, for an empty list, but only b
   expect tab.stored(:local, "ledger.unread") == "damaged"
 }
 
+test "a new list can be started even if the last one that could be read was empty" {
+  tab = open_tab("/")
+  for text in [`{"licenses":[]}`, "damaged"] { tab.store(:local, "ledger", text) }
+  for control in ["Start a new list", "Give them up"] { tab.click(control) }
+  expect tab.count(css(".alert")) == 0
+}
+
 test "a new list doesn't replace one that another tab began while she was being asked" {
   (slow, quick) = (ask_over_damage(), ask_over_damage())
   slow.click("Start a new list")
