@@ -97,6 +97,28 @@ test "a new list can be started even if the last one that could be read was empt
   expect tab.count(css(".alert")) == 0
 }
 
+test "each yes starts an empty list and keeps the old text, or else says that it couldn't" {
+  tab = open_tab("/")
+  (is_reloaded, is_full_at_first) = (each(false, true), each(false, true))
+  for damage in ["first", "second", "third"] {
+    tab.store(:local, "ledger", damage)
+    if is_reloaded { tab.reload() }
+    if is_full_at_first {
+      tab.set_storage_full(true)
+      for control in ["Start a new list", "Give them up"] { tab.click(control) }
+      expect tab.has_text(css("body"), "Nothing was changed, since this browser couldn't save")
+      expect tab.stored(:local, "ledger") == damage
+      tab.set_storage_full(false)
+    }
+
+    for control in ["Start a new list", "Give them up"] { tab.click(control) }
+    expect tab.texts(css(".alert, .headline")) == ["Every right is still yours to grant"]
+  }
+
+  copies = tab.stored_keys(:local).filter(key => key.starts_with("ledger.unread"))
+  expect copies.filter_map(key => tab.stored(:local, key)) == ["first", "second", "third"]
+}
+
 test "a new list doesn't replace one that another tab began while she was being asked" {
   (slow, quick) = (ask_over_damage(), ask_over_damage())
   slow.click("Start a new list")
