@@ -1,4 +1,5 @@
 // Her ledger, which is saved in the browser and shared by its tabs.
+import json
 import storage
 import ../rules/ledger { Ledger, License }
 import ../rules/samples { sample_ledger }
@@ -7,7 +8,9 @@ import ./today
 pub type Grant = granted | taken | unreadable
 pub type Removal = removed | missing | unreadable
 
-live saved = storage.slot("ledger", sample_ledger(today.date), shows_notice: false)
+const ledger_key = "ledger"
+
+live saved = storage.slot(ledger_key, sample_ledger(today.date), shows_notice: false)
 
 // This is none while her licenses can't be read, so that no other list is ever taken for hers.
 pub live ledger: Ledger? = if @saved.is_unreadable { none } else { @saved.value }
@@ -43,8 +46,22 @@ pub fn remove(id: Text) -> Removal {
   if save(it => it.remove(id)) { :removed } else { :missing }
 }
 
-// Gives up on licenses that can't be read. Another tab may have begun a new list while she was
-// being asked, and that one is left alone.
-pub fn start_new_list() {
-  if not is_readable_now() { @saved.set(Ledger()) }
+// Gives up on licenses that can't be read, and returns false if that can't be saved. Another tab
+// may have begun a new list while she was being asked, and that one is left alone.
+pub fn start_new_list() -> Bool {
+  if is_readable_now() { return true }
+
+  // The slot wouldn't save an empty list if the last one that it could read was empty too.
+  Storage.set(:local, free_backup_key(), Storage.get(:local, ledger_key))
+    and Storage.set(:local, ledger_key, json.encode(Ledger()))
+}
+
+fn free_backup_key() -> Text {
+  var name = "{ledger_key}.unread", number = 1
+  while Storage.get(:local, name) is not none {
+    number += 1
+    name = "{ledger_key}.unread.{number}"
+  }
+
+  name
 }

@@ -28,7 +28,9 @@ action ask_to_start_new_list() {
     accept: "Give them up",
     is_destructive: true,
   )
-  if is_sure { book.start_new_list() }
+  if is_sure and not book.start_new_list() {
+    toasts.show("Nothing was changed, since this browser couldn't save your licenses.", kind: :error)
+  }
 }
 
 pub fn say_nothing_changed() {
