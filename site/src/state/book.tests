@@ -161,3 +161,13 @@ test "a tab with an unsaved license says that it misses another tab's, and doesn
   tab.reload()
   expect tab.texts(css(".client")).has("Harbor Tea")
 }
+
+test "rights aren't sold twice because a save failed" {
+  tab = ask_for_billboards("2027-09-01", "2027-09-30")
+  tab.set_storage_full(true)
+  remove_license(tab, "Terra Magazine")
+  tab.set_storage_full(false)
+  grant_to(ask_for_billboards("2027-09-01", "2027-09-30", exclusivity: "Exclusive"), "Pier Coffee")
+  expect tab.texts(css("#verdict, .clash-reason strong"))
+    == ["Refused for these dates", "Pier Coffee"]
+}
