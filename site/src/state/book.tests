@@ -171,3 +171,54 @@ test "rights aren't sold twice because a save failed" {
   expect tab.texts(css("#verdict, .clash-reason strong"))
     == ["Refused for these dates", "Pier Coffee"]
 }
+
+type Change = record | remove | undo
+
+fn clients(tab: BrowserTab) -> List<Text> { tab.texts(css(".client")).sorted() }
+
+test "every tab lists just what's saved, whichever change fails and whoever saves next" {
+  change = Change.all[each(0..3)]
+  tab = ask_for_billboards("2027-09-01", "2027-09-30")
+  other = ask_for_billboards("2027-10-01", "2027-10-31")
+  if change == :undo { remove_license(tab, "Terra Magazine") }
+  var listed = clients(tab)
+
+  tab.set_storage_full(true)
+  match change {
+    :record => grant_to(tab, "Pier Coffee")
+    :remove => remove_license(tab, "Terra Magazine")
+    :undo => tab.click("Undo")
+  }
+
+  expect (clients(tab), clients(other)) == (listed, listed)
+  expect tab.has_text(css("[data-kind=error]"), "this browser couldn't save")
+
+  tab.set_storage_full(false)
+  turns = [(tab, "Pier Coffee"), (other, "Harbor Tea")]
+  first = each(0, 1)
+  for turn in [turns[first], turns[1 - first]] {
+    (saver, client) = turn
+    grant_to(saver, client)
+    listed.push(client)
+    expect (clients(tab), clients(other)) == (listed.sorted(), listed.sorted())
+  }
+
+  expect tab.count(css(".alert")) == 0
+  tab.reload()
+  expect clients(tab) == listed.sorted()
+}
+
+test "a tab that couldn't save the samples still quotes, and sees what other tabs record" {
+  tab = open_blank_tab()
+  tab.set_storage_full(true)
+  tab.visit("/")
+  for control in ["Advertising", "Billboards and transit", "Latin America", "Continue"] {
+    tab.click(control)
+  }
+
+  for control in ["1 month", "Continue", "Exclusive"] { tab.click(control) }
+  expect tab.is_visible("Clear to license") and tab.has_text(css(".alert"), "couldn't save")
+  tab.set_storage_full(false)
+  grant_to(ask_for_billboards("2027-09-01", "2027-09-30"), "Pier Coffee")
+  expect clients(tab).has("Pier Coffee")
+}
