@@ -1,4 +1,4 @@
-import test_tabs { BrowserTab, css, open_blank_tab, open_tab }
+import test_tabs { BrowserTab, css, open_blank_tab, open_tab, wait }
 import ../views/steps { answers_shown, ask_for_billboards, grant_to, remove_license }
 
 with test_tabs
@@ -129,7 +129,7 @@ test "a new list doesn't replace one that another tab began while she was being 
   expect slow.texts(css(".client")) == ["Pier Coffee"]
 }
 
-fn tab_with_an_unsaved_license() -> BrowserTab {
+fn tab_whose_save_failed() -> BrowserTab {
   tab = ask_for_billboards("2027-09-01", "2027-09-30")
   tab.set_storage_full(true)
   grant_to(tab, "Pier Coffee")
@@ -137,29 +137,28 @@ fn tab_with_an_unsaved_license() -> BrowserTab {
   tab
 }
 
-test "a license that couldn't be saved is kept through the next change, and saved with it" {
-  tab = tab_with_an_unsaved_license()
+test "a license that couldn't be saved doesn't turn up later, or with the next change" {
+  tab = tab_whose_save_failed()
+  wait(10m)
   remove_license(tab, "Halden Outdoor")
   expect tab.count(css(".alert")) == 0
   tab.reload()
-  expect tab.texts(css(".client")).has("Pier Coffee") and tab.count(css(".client")) == 6
+  expect not tab.texts(css(".client")).has("Pier Coffee") and tab.count(css(".client")) == 5
 }
 
-test "a tab with an unsaved license keeps its own list, and doesn't save it over damage" {
-  tab = tab_with_an_unsaved_license()
-  tab.store(:local, "ledger", "damaged")
+test "a tab whose save failed doesn't save over damage" {
+  tab = tab_whose_save_failed()
+  tab.store(:local, "ledger", "damaged", is_heard: false)
   remove_license(tab, "Halden Outdoor")
-  expect tab.texts(css(".client")).has("Pier Coffee")
-  expect tab.has_text(css(".alert"), "couldn't save") and tab.stored(:local, "ledger") == "damaged"
+  expect_damage_left_alone(tab)
 }
 
-test "a tab with an unsaved license says that it misses another tab's, and doesn't erase them" {
-  tab = tab_with_an_unsaved_license()
+test "a tab whose save failed doesn't erase another tab's license" {
+  tab = tab_whose_save_failed()
   grant_to(ask_for_billboards("2027-10-01", "2027-10-31"), "Harbor Tea")
   remove_license(tab, "Halden Outdoor")
-  expect tab.has_text(css(".alert"), "a quote here may miss a license that another tab records")
   tab.reload()
-  expect tab.texts(css(".client")).has("Harbor Tea")
+  expect tab.texts(css(".client")).has("Harbor Tea") and tab.count(css(".client")) == 6
 }
 
 test "rights aren't sold twice because a save failed" {

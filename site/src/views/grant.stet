@@ -6,7 +6,7 @@ import ../rules/ledger { License }
 import ../rules/rights { Rights }
 import ../state/book
 import ../state/form
-import ./warnings { say_nothing_changed }
+import ./warnings { say_unreadable, say_unsaved }
 
 pub view GrantForm(request: Rights, total: Int) {
   live client = unicode.trim(form.client)
@@ -33,6 +33,7 @@ fn record(license: License) {
     }
     :taken =>
       toasts.show("Another tab has just granted rights that clash with these.", kind: :error)
-    :unreadable => say_nothing_changed()
+    :unreadable => say_unreadable()
+    :unsaved => say_unsaved()
   }
 }

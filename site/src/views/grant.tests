@@ -70,11 +70,17 @@ test "licenses that can't be read are left alone, and she's warned" {
   expect tab.stored(:local, "ledger") == "damaged"
 }
 
-test "a license that can't be saved still counts in this tab, and she's warned" {
+test "a license that can't be saved isn't recorded, and she's warned and keeps her answers" {
   tab = ask_for_september()
   tab.set_storage_full(true)
   grant_to(tab, "Pier Coffee")
-  expect tab.has_text(role(:alert), "couldn't save your licenses")
+  expect tab.has_text(css(".alert"), "couldn't save your licenses")
+  expect tab.count(css(".license")) == 6
+  expect answers_shown(tab).size == 5 and tab.value("Client's name") == "Pier Coffee"
+
+  tab.set_storage_full(false)
+  tab.click("Record as granted")
+  tab.reload()
   expect tab.count(css(".license")) == 7
 }
 

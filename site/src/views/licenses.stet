@@ -8,7 +8,7 @@ import ../rules/quote
 import ../rules/wording
 import ../state/book
 import ./terms { CopyButton, Terms }
-import ./warnings { say_nothing_changed }
+import ./warnings { say_unreadable, say_unsaved }
 
 const rows_without_footer = 10
 
@@ -115,7 +115,8 @@ action remove(license: License) {
       put_back(license)
     }
     :missing => {}
-    :unreadable => say_nothing_changed()
+    :unreadable => say_unreadable()
+    :unsaved => say_unsaved()
   }
 }
 
@@ -127,6 +128,7 @@ fn put_back(license: License) {
       "{license.client} can't be put back, since a newer license clashes with it.",
       kind: :error,
     )
-    :unreadable => say_nothing_changed()
+    :unreadable => say_unreadable()
+    :unsaved => say_unsaved()
   }
 }

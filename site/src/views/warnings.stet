@@ -13,8 +13,8 @@ pub view StorageWarning() {
     </div>
   } else if book.has_save_failed {
     <p class="alert danger" role="alert">
-      "This browser couldn't save your licenses, so your changes may be lost when you leave, and "
-      "a quote here may miss a license that another tab records."
+      "This browser couldn't save your licenses, so they're as they were. "
+      "Its storage may be full or turned off."
     </p>
   }
 }
@@ -28,11 +28,13 @@ action ask_to_start_new_list() {
     accept: "Give them up",
     is_destructive: true,
   )
-  if is_sure and not book.start_new_list() {
-    toasts.show("Nothing was changed, since this browser couldn't save your licenses.", kind: :error)
-  }
+  if is_sure and not book.start_new_list() { say_unsaved() }
 }
 
-pub fn say_nothing_changed() {
+pub fn say_unreadable() {
   toasts.show("Nothing was changed, since your saved licenses couldn't be read.", kind: :error)
+}
+
+pub fn say_unsaved() {
+  toasts.show("Nothing was changed, since this browser couldn't save your licenses.", kind: :error)
 }
