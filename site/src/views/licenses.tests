@@ -44,6 +44,14 @@ test "Undo can't bring back a license whose rights have been granted since" {
   expect not tab.texts(css(".client")).has("Halden Outdoor")
 }
 
+test "an Undo that can't be saved doesn't lose the license" {
+  tab = open_tab("/")
+  remove_license(tab, "Halden Outdoor")
+  tab.set_storage_full(true)
+  tab.click("Undo")
+  expect tab.is_visible("Try again")
+}
+
 test "Undo doesn't list a license twice if it has come back meanwhile" {
   tab = open_tab("/")
   remove_license(tab, "Larkspur Books")
