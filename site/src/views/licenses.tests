@@ -1,4 +1,4 @@
-import test_tabs { css, open_tab }
+import test_tabs { css, open_tab, wait }
 import ./steps { ask_for_billboards, grant_to, remove_license }
 
 with test_tabs
@@ -50,6 +50,28 @@ test "an Undo that can't be saved doesn't lose the license" {
   tab.set_storage_full(true)
   tab.click("Undo")
   expect tab.is_visible("Try again")
+}
+
+type Obstacle = clash | damage | full_storage
+
+test "whatever stops an Undo, the license can be put back once that's gone" {
+  obstacle = Obstacle.all[each(0..3)]
+  tab = ask_for_billboards("2027-08-01", "2027-08-30")
+  rows_at_first = tab.texts(css("tbody tr"))
+  remove_license(tab, "Halden Outdoor")
+  without_it = tab.stored(:local, "ledger")
+  match obstacle {
+    :clash => grant_to(tab, "Pier Coffee")
+    :damage => tab.store(:local, "ledger", "damaged")
+    :full_storage => tab.set_storage_full(true)
+  }
+
+  for control in ["Undo", "Try again"] { tab.click(control) }
+  wait(10m)
+  tab.set_storage_full(false)
+  tab.store(:local, "ledger", without_it)
+  tab.click("Try again")
+  expect tab.texts(css("tbody tr")) == rows_at_first and not tab.is_visible("Try again")
 }
 
 test "Undo doesn't list a license twice if it has come back meanwhile" {
