@@ -10,8 +10,8 @@ fn ask_over_damage() -> BrowserTab {
   ask_for_billboards("2027-09-01", "2027-09-30")
 }
 
-fn expect_damage_left_alone(tab: BrowserTab) {
-  expect tab.is_visible(nothing_changed)
+fn expect_damage_left_alone(tab: BrowserTab, message: Str = nothing_changed) {
+  expect tab.is_visible(message)
   expect tab.stored(:local, "ledger") == "damaged"
   expect tab.has_text(css(".alert"), "couldn't be read")
   tab.reload()
@@ -56,7 +56,8 @@ test "Undo doesn't save over licenses that can no longer be read" {
   remove_license(tab, "Pier Coffee")
   tab.store(:local, "ledger", "damaged")
   tab.click("Undo")
-  expect_damage_left_alone(tab)
+  message = "Pier Coffee can't be put back, since your saved licenses couldn't be read."
+  expect_damage_left_alone(tab, message: message)
 }
 
 test "a tab that hasn't heard of the damage doesn't save over it either" {

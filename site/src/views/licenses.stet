@@ -112,7 +112,7 @@ action remove(license: License) {
 
   match book.remove(license.id) {
     :removed => if await toasts.show_with_button("Removed {license.client}.", "Undo") {
-      put_back(license)
+      await put_back(license)
     }
     :missing => {}
     :unreadable => say_unreadable()
@@ -120,15 +120,20 @@ action remove(license: License) {
   }
 }
 
-// Undo grants the license afresh, since its rights may have gone to someone else meanwhile.
+// Undo grants the license afresh, since its rights may have gone to someone else meanwhile. This is
+// its only copy, so if it's refused, it stays on offer until she dismisses it.
 fn put_back(license: License) {
-  match book.grant(license) {
-    :granted => {}
-    :taken => toasts.show(
-      "{license.client} can't be put back, since a newer license clashes with it.",
-      kind: :error,
-    )
-    :unreadable => say_unreadable()
-    :unsaved => say_unsaved()
+  loop {
+    reason = match book.grant(license) {
+      :granted => return
+      :taken => "a newer license clashes with it"
+      :unreadable => "your saved licenses couldn't be read"
+      :unsaved => "this browser couldn't save your licenses"
+    }
+
+    message = "{license.client} can't be put back, since {reason}."
+    if not await toasts.show_with_button(message, "Try again", kind: :error, duration: 0s) {
+      return
+    }
   }
 }
