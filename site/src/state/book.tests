@@ -222,3 +222,17 @@ test "a tab that couldn't save the samples still quotes, and sees what other tab
   grant_to(ask_for_billboards("2027-09-01", "2027-09-30"), "Pier Coffee")
   expect clients(tab).has("Pier Coffee")
 }
+
+// A browser that's killed forgets its last minute of writes to :local.
+fn crash_after(tab: BrowserTab, steps: fn()) {
+  on_disk = tab.stored(:local, "ledger")
+  steps()
+  tab.store(:local, "ledger", on_disk, is_heard: false)
+  tab.reload()
+}
+
+test "a license that's just been recorded outlasts a crash" {
+  tab = ask_for_billboards("2027-09-01", "2027-09-30")
+  crash_after(tab, () => grant_to(tab, "Pier Coffee"))
+  expect clients(tab).has("Pier Coffee")
+}
