@@ -174,6 +174,14 @@ test "rights aren't sold twice because a save failed" {
 
 type Change = record | remove | undo
 
+fn make(tab: BrowserTab, change: Change) {
+  match change {
+    :record => grant_to(tab, "Pier Coffee")
+    :remove => remove_license(tab, "Terra Magazine")
+    :undo => tab.click("Undo")
+  }
+}
+
 fn clients(tab: BrowserTab) -> List<Text> { tab.texts(css(".client")).sorted() }
 
 test "every tab lists just what's saved, whichever change fails and whoever saves next" {
@@ -184,12 +192,7 @@ test "every tab lists just what's saved, whichever change fails and whoever save
   var listed = clients(tab)
 
   tab.set_storage_full(true)
-  match change {
-    :record => grant_to(tab, "Pier Coffee")
-    :remove => remove_license(tab, "Terra Magazine")
-    :undo => tab.click("Undo")
-  }
-
+  make(tab, change)
   expect (clients(tab), clients(other)) == (listed, listed)
   expect tab.has_text(css("[data-kind=error]"), "this browser couldn't save")
 
@@ -235,4 +238,14 @@ test "a license that's just been recorded outlasts a crash" {
   tab = ask_for_billboards("2027-09-01", "2027-09-30")
   crash_after(tab, () => grant_to(tab, "Pier Coffee"))
   expect clients(tab).has("Pier Coffee")
+}
+
+test "every kind of change outlasts a crash" {
+  tab = ask_for_billboards("2027-09-01", "2027-09-30")
+  if each(false, true) { remove_license(tab, "Aster Airlines") }
+  change = Change.all[each(0..3)]
+  if change == :undo { remove_license(tab, "Terra Magazine") }
+  count = clients(tab).size
+  crash_after(tab, () => make(tab, change))
+  expect clients(tab).size == count + (if change == :remove { -1 } else { 1 })
 }
