@@ -14,7 +14,8 @@ import ./views/warnings { StorageWarning }
 claim before form.finish() { book.grant returned :granted }
 
 // Licenses that can't be read are never saved over, unless she agrees to give them up.
-claim before book.save(_) { book.is_readable_now returned true }
+claim before book.save(_) { book.read_now returned some(_) }
+claim before book.save_samples() { book.read_now returned some(_) }
 claim before book.start_new_list() { dialog.confirm returned true }
 
 // Her answers and licenses change only by being saved, so there's no way around those rules.
@@ -23,6 +24,7 @@ claim never uses Storage.set except [
   form.set_period,
   form.finish,
   book.save,
+  book.save_samples,
   book.start_new_list,
 ]
 

@@ -1,5 +1,6 @@
 // Her ledger, which is saved in the browser and shared by its tabs.
 import json
+import page
 import storage
 import ../rules/ledger { Ledger, License }
 import ../rules/samples { sample_ledger }
@@ -10,46 +11,63 @@ pub type Removal = removed | missing | unreadable | unsaved
 
 const ledger_key = "ledger"
 
-// A slot whose save has failed keeps the change, and stops following other tabs. So one slot only
-// writes, and all that's shown or checked comes from another, which only reads.
-live saved = storage.slot(ledger_key, sample_ledger(today.date))
-live writer = storage.slot(ledger_key, Ledger(), shows_notice: false)
+// Her list is in :unsent, which outlasts a crash, from her first change on. A slot whose save has
+// failed keeps the change, and stops following other tabs. So one slot only writes, and all that's
+// shown or checked comes from another, which only reads.
+live saved = storage.slot(ledger_key, Ledger(), area: :unsent)
+live writer = storage.slot(ledger_key, Ledger(), area: :unsent, shows_notice: false)
+
+// Until then it's in :local, and is the samples or what an earlier version of the page saved.
+live original = storage.slot(ledger_key, sample_ledger(today.date))
+live is_original = @saved.found is none and not @saved.is_unreadable
 
 // This is none while her licenses can't be read, so that no other list is ever taken for hers.
-pub live ledger: Ledger? = if @saved.is_unreadable { none } else { @saved.value }
-pub live has_save_failed = @writer.has_failed
-
-// The samples are dated from today, so they'd move every month if they weren't saved at once.
-task keep_the_samples {
-  if is_readable_now() and @saved.found is none { _ = save(@saved.value) }
+pub live ledger: Ledger? = if @is_original {
+  if @original.is_unreadable { none } else { @original.value }
+} else {
+  if @saved.is_unreadable { none } else { @saved.value }
 }
 
-// The slot has a stand-in for licenses that can't be read, which a change would save in their
-// place.
-fn is_readable_now() -> Bool {
+pub var has_save_failed = false
+
+// The samples are dated from today, so they'd move every month if they weren't saved at once. They
+// stay out of :unsent, where what a crash took may be about to come back.
+task keep_the_samples {
+  if read_now() is not none and @is_original and @original.found is none { save_samples() }
+}
+
+fn save_samples() {
+  @has_save_failed = not Storage.set(:local, ledger_key, json.encode(@original.value))
+}
+
+fn read_now() -> Ledger? {
   @saved.read_again()
-  not @saved.is_unreadable
+  @original.read_again()
+  @ledger
 }
 
 // Every change goes through here, and app.stet claims that the check above comes first. It counts
 // as made only if it can be read back.
-fn save(take next: Ledger) -> Bool {
+fn save(next: Ledger) -> Bool {
   @writer.set(next)
   @saved.read_again()
-  @saved.found == next
+  @has_save_failed = @saved.found != next
+  if @has_save_failed { return false }
+
+  // An earlier version can't read this, so it warns her instead of trusting a stale list.
+  _ = Storage.set(:local, ledger_key, "moved")
+  true
 }
 
 // The clash is checked against what's saved now, since another tab may have granted something.
 pub fn grant(license: License) -> Grant {
-  if not is_readable_now() { return :unreadable }
-  var next = @saved.value
+  var next = read_now() else return :unreadable
   next.grant_once(license) catch _ { return :taken }
   if save(next) { :granted } else { :unsaved }
 }
 
 pub fn remove(id: Text) -> Removal {
-  if not is_readable_now() { return :unreadable }
-  var next = @saved.value
+  var next = read_now() else return :unreadable
   if not next.remove(id) { return :missing }
   if save(next) { :removed } else { :unsaved }
 }
@@ -57,16 +75,19 @@ pub fn remove(id: Text) -> Removal {
 // Gives up on licenses that can't be read, and returns false if that can't be saved. Another tab
 // may have begun a new list while she was being asked, and that one is left alone.
 pub fn start_new_list() -> Bool {
-  if is_readable_now() { return true }
+  if read_now() is not none { return true }
 
   // The slot wouldn't save an empty list if the last one that it could read was empty too.
-  Storage.set(:local, free_backup_key(), Storage.get(:local, ledger_key))
-    and Storage.set(:local, ledger_key, json.encode(Ledger()))
+  area: page.StorageArea = if @is_original { :local } else { :unsent }
+  is_saved = Storage.set(area, free_backup_key(area), Storage.get(area, ledger_key))
+    and Storage.set(area, ledger_key, json.encode(Ledger()))
+  @has_save_failed = not is_saved
+  is_saved
 }
 
-fn free_backup_key() -> Text {
+fn free_backup_key(area: page.StorageArea) -> Text {
   var name = "{ledger_key}.unread", number = 1
-  while Storage.get(:local, name) is not none {
+  while Storage.get(area, name) is not none {
     number += 1
     name = "{ledger_key}.unread.{number}"
   }

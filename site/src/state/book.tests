@@ -1,18 +1,21 @@
-import test_tabs { BrowserTab, css, open_blank_tab, open_tab, wait }
+import test_tabs { BrowserTab, TabStorageArea, css, open_blank_tab, open_tab, wait }
 import ../views/steps { answers_shown, ask_for_billboards, grant_to, remove_license }
 
 with test_tabs
 
 const nothing_changed = "Nothing was changed, since your saved licenses couldn't be read."
 
+// Where her list is before her first change, and after it.
+const areas: List<TabStorageArea> = [:local, :unsent]
+
 fn ask_over_damage() -> BrowserTab {
-  open_blank_tab().store(:local, "ledger", "damaged")
+  open_tab("/").store(:unsent, "ledger", "damaged")
   ask_for_billboards("2027-09-01", "2027-09-30")
 }
 
 fn expect_damage_left_alone(tab: BrowserTab, message: Str = nothing_changed) {
   expect tab.is_visible(message)
-  expect tab.stored(:local, "ledger") == "damaged"
+  expect tab.stored(:unsent, "ledger") == "damaged"
   expect tab.has_text(css(".alert"), "couldn't be read")
   tab.reload()
   expect tab.has_text(css(".alert"), "couldn't be read")
@@ -27,7 +30,7 @@ test "rights that she has sold aren't quoted again while her licenses can't be r
 
 test "no damage leaves a verdict, a chart or a list, whenever it comes, and her answers stay" {
   tab = ask_for_billboards(each("2027-08-01", "2027-09-01"), "2027-09-30")
-  tab.store(:local, "ledger", each("", "null", `{}`, `{"licenses":[{"id":"a"}]}`))
+  tab.store(areas[each(0, 1)], "ledger", each("", "null", `{}`, `{"licenses":[{"id":"a"}]}`))
   if each(false, true) { tab.reload() }
   expect tab.texts(css("#verdict, .total, .headline, .bar, .client")) == ["Can't be checked"]
   expect answers_shown(tab).size == 5
@@ -35,17 +38,17 @@ test "no damage leaves a verdict, a chart or a list, whenever it comes, and her 
 
 test "a license isn't recorded over ones that can't be read, and her answers are kept" {
   tab = ask_for_billboards("2027-09-01", "2027-09-30")
-  sound = tab.stored(:local, "ledger")
-  tab.store(:local, "ledger", "damaged", is_heard: false)
+  sound = tab.stored(:unsent, "ledger")
+  tab.store(:unsent, "ledger", "damaged", is_heard: false)
   grant_to(tab, "Pier Coffee")
-  expect tab.stored(:local, "ledger") == "damaged"
-  tab.store(:local, "ledger", sound)
+  expect tab.stored(:unsent, "ledger") == "damaged"
+  tab.store(:unsent, "ledger", sound)
   expect answers_shown(tab).size == 5 and tab.value("Client's name") == "Pier Coffee"
 }
 
 test "removing a sample doesn't save the others over licenses that can't be read" {
   tab = open_tab("/")
-  tab.store(:local, "ledger", "damaged", is_heard: false)
+  tab.store(:unsent, "ledger", "damaged", is_heard: false)
   remove_license(tab, "Halden Outdoor")
   expect_damage_left_alone(tab)
 }
@@ -54,7 +57,7 @@ test "Undo doesn't save over licenses that can no longer be read" {
   tab = ask_for_billboards("2027-09-01", "2027-09-30")
   grant_to(tab, "Pier Coffee")
   remove_license(tab, "Pier Coffee")
-  tab.store(:local, "ledger", "damaged")
+  tab.store(:unsent, "ledger", "damaged")
   tab.click("Undo")
   message = "Pier Coffee can't be put back, since your saved licenses couldn't be read."
   expect_damage_left_alone(tab, message: message)
@@ -62,17 +65,17 @@ test "Undo doesn't save over licenses that can no longer be read" {
 
 test "a tab that hasn't heard of the damage doesn't save over it either" {
   tab = ask_for_billboards("2027-09-01", "2027-09-30")
-  tab.store(:local, "ledger", "damaged", is_heard: false)
+  tab.store(:unsent, "ledger", "damaged", is_heard: false)
   grant_to(tab, "Pier Coffee")
   expect_damage_left_alone(tab)
 }
 
 test "once her licenses can be read again, they count and she can add to them" {
   grant_to(ask_for_billboards("2027-09-01", "2027-09-30", exclusivity: "Exclusive"), "Pier Coffee")
-  sound = open_tab("/").stored(:local, "ledger")
+  sound = open_tab("/").stored(:unsent, "ledger")
   tab = ask_over_damage()
 
-  tab.store(:local, "ledger", sound)
+  tab.store(:unsent, "ledger", sound)
   expect tab.count(css(".alert")) == 0 and tab.texts(css(".clash-reason strong")) == ["Pier Coffee"]
   tab.click("Quote from that day")
   grant_to(tab, "Harbor Tea")
@@ -82,33 +85,33 @@ test "once her licenses can be read again, they count and she can add to them" {
 test "she can give up licenses that can't be read, for an empty list, but only by saying so" {
   tab = ask_over_damage()
   for control in ["Start a new list", "Cancel"] { tab.click(control) }
-  expect tab.stored(:local, "ledger") == "damaged"
+  expect tab.stored(:unsent, "ledger") == "damaged"
 
   for control in ["Start a new list", "Give them up"] { tab.click(control) }
   grant_to(tab, "Pier Coffee")
   tab.reload()
   expect tab.texts(css(".client")) == ["Pier Coffee"] and tab.count(css(".alert")) == 0
-  expect tab.stored(:local, "ledger.unread") == "damaged"
+  expect tab.stored(:unsent, "ledger.unread") == "damaged"
 }
 
 test "a new list can be started even if the last one that could be read was empty" {
   tab = open_tab("/")
-  for text in [`{"licenses":[]}`, "damaged"] { tab.store(:local, "ledger", text) }
+  for text in [`{"licenses":[]}`, "damaged"] { tab.store(:unsent, "ledger", text) }
   for control in ["Start a new list", "Give them up"] { tab.click(control) }
   expect tab.count(css(".alert")) == 0
 }
 
 test "each yes starts an empty list and keeps the old text, or else says that it couldn't" {
   tab = open_tab("/")
-  (is_reloaded, is_full_at_first) = (each(false, true), each(false, true))
+  (area, is_reloaded, is_full_at_first) = (areas[each(0, 1)], each(false, true), each(false, true))
   for damage in ["first", "second", "third"] {
-    tab.store(:local, "ledger", damage)
+    tab.store(area, "ledger", damage)
     if is_reloaded { tab.reload() }
     if is_full_at_first {
       tab.set_storage_full(true)
       for control in ["Start a new list", "Give them up"] { tab.click(control) }
       expect tab.has_text(css("body"), "Nothing was changed, since this browser couldn't save")
-      expect tab.stored(:local, "ledger") == damage
+      expect tab.stored(area, "ledger") == damage
       tab.set_storage_full(false)
     }
 
@@ -116,8 +119,8 @@ test "each yes starts an empty list and keeps the old text, or else says that it
     expect tab.texts(css(".alert, .headline")) == ["Every right is still yours to grant"]
   }
 
-  copies = tab.stored_keys(:local).filter(key => key.starts_with("ledger.unread"))
-  expect copies.filter_map(key => tab.stored(:local, key)) == ["first", "second", "third"]
+  copies = tab.stored_keys(area).filter(key => key.starts_with("ledger.unread"))
+  expect copies.filter_map(key => tab.stored(area, key)) == ["first", "second", "third"]
 }
 
 test "a new list doesn't replace one that another tab began while she was being asked" {
@@ -149,7 +152,7 @@ test "a license that couldn't be saved doesn't turn up later, or with the next c
 
 test "a tab whose save failed doesn't save over damage" {
   tab = tab_whose_save_failed()
-  tab.store(:local, "ledger", "damaged", is_heard: false)
+  tab.store(:unsent, "ledger", "damaged", is_heard: false)
   remove_license(tab, "Halden Outdoor")
   expect_damage_left_alone(tab)
 }
@@ -242,10 +245,29 @@ test "a license that's just been recorded outlasts a crash" {
 
 test "every kind of change outlasts a crash" {
   tab = ask_for_billboards("2027-09-01", "2027-09-30")
-  if each(false, true) { remove_license(tab, "Aster Airlines") }
+  if each(false, true) { remove_license(open_tab("/"), "Aster Airlines") }
   change = Change.all[each(0..3)]
   if change == :undo { remove_license(tab, "Terra Magazine") }
   count = clients(tab).size
   crash_after(tab, () => make(tab, change))
   expect clients(tab).size == count + (if change == :remove { -1 } else { 1 })
+}
+
+test "what an earlier version saved still counts, and stays put until a change is saved" {
+  earlier = `{"licenses":[{"id":"a","client":"Pier Coffee","rights":{"usage":{"advertising":`
+    + `"outdoor"},"territory":["north_america"],"period":{"first":21062,"last":21091},`
+    + `"is_exclusive":true},"fee":5200}]}`
+  open_blank_tab().store(:local, "ledger", earlier)
+  tab = ask_for_billboards("2027-09-01", "2027-09-30")
+  expect tab.texts(css(".clash-reason strong, .free-start")) == ["Pier Coffee", "October 1, 2027"]
+
+  tab.click("Quote from that day")
+  tab.set_storage_full(true)
+  grant_to(tab, "Harbor Tea")
+  expect tab.stored(:local, "ledger") == earlier
+
+  tab.set_storage_full(false)
+  tab.click("Record as granted")
+  tab.reload()
+  expect clients(tab) == ["Harbor Tea", "Pier Coffee"] and tab.stored(:local, "ledger") == "moved"
 }

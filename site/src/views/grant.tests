@@ -1,5 +1,5 @@
 import test_tabs { BrowserTab, css, open_blank_tab, open_tab, role, wait }
-import ./steps { answers_shown, ask_for_billboards, grant_to }
+import ./steps { answers_shown, ask_for_billboards, grant_to, remove_license }
 
 with test_tabs
 
@@ -39,16 +39,17 @@ test "a grant in one tab turns another tab's quote into a refusal" {
 
 test "a tab that hasn't heard of a grant still can't grant the same rights" {
   tab = ask_for_september()
-  before = tab.stored(:local, "ledger")
+  remove_license(tab, "Terra Magazine")
+  before = tab.stored(:unsent, "ledger")
   grant_to(ask_for_september(), "Pier Coffee")
-  after = tab.stored(:local, "ledger")
-  tab.store(:local, "ledger", before)
-  tab.store(:local, "ledger", after, is_heard: false)
+  after = tab.stored(:unsent, "ledger")
+  tab.store(:unsent, "ledger", before)
+  tab.store(:unsent, "ledger", after, is_heard: false)
 
   grant_to(tab, "Harbor Tea")
   expect tab.is_visible("Another tab has just granted rights that clash with these.")
   expect tab.texts(css(".clash-reason strong")) == ["Pier Coffee"]
-  expect tab.stored(:local, "ledger") == after
+  expect tab.stored(:unsent, "ledger") == after
   expect answers_shown(tab)
     == ["Advertising", "Billboards and transit", "US & Canada", "Sep 1 – Sep 30, 2027", "Exclusive"]
 }

@@ -59,17 +59,17 @@ test "whatever stops an Undo, the license can be put back once that's gone" {
   tab = ask_for_billboards("2027-08-01", "2027-08-30")
   rows_at_first = tab.texts(css("tbody tr"))
   remove_license(tab, "Halden Outdoor")
-  without_it = tab.stored(:local, "ledger")
+  without_it = tab.stored(:unsent, "ledger")
   match obstacle {
     :clash => grant_to(tab, "Pier Coffee")
-    :damage => tab.store(:local, "ledger", "damaged")
+    :damage => tab.store(:unsent, "ledger", "damaged")
     :full_storage => tab.set_storage_full(true)
   }
 
   for control in ["Undo", "Try again"] { tab.click(control) }
   wait(10m)
   tab.set_storage_full(false)
-  tab.store(:local, "ledger", without_it)
+  tab.store(:unsent, "ledger", without_it)
   tab.click("Try again")
   expect tab.texts(css("tbody tr")) == rows_at_first and not tab.is_visible("Try again")
 }
@@ -80,6 +80,7 @@ test "Undo doesn't list a license twice if it has come back meanwhile" {
 
   // Clearing the browser's data brings the samples back.
   tab.store(:local, "ledger", none)
+  tab.store(:unsent, "ledger", none)
   tab.click("Undo")
   expect tab.count(css(".client", text: "Larkspur Books")) == 1
 }
