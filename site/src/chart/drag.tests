@@ -62,3 +62,10 @@ test "the axis holds still during a drag, and grows once she lets go" with test_
   tab.pointer_up()
   expect tab.bounding_boxes(css(".tick")).map(box => box.x) != axis
 }
+
+test "a click that slips by two pixels doesn't change her dates" with test_tabs {
+  tab = ask_for_billboards("2027-09-01", "2027-09-30")
+  hold_and_move(tab, 2.0)
+  tab.pointer_up()
+  expect answers_shown(tab)[3] == "Sep 1 – Sep 30, 2027"
+}
