@@ -69,3 +69,19 @@ test "a click that slips by two pixels doesn't change her dates" with test_tabs 
   tab.pointer_up()
   expect answers_shown(tab)[3] == "Sep 1 – Sep 30, 2027"
 }
+
+test "only a drag moves the dates, however many days a pixel is" with test_tabs {
+  set_time_limit(120s)
+  year = each(2027, 2060)
+  tab = ask_for_billboards("{year}-09-01", "{year}-09-30")
+  for width in [360, 1280] {
+    tab.resize(width, 800)
+    for slip in [-3.0, 1.0, 3.0] {
+      tab.point_at(css(".request .bar"), 1.0, 5.0)
+      tab.pointer_down()
+      tab.point_at(css(".request .bar"), 1.0 + slip, 6.0)
+      tab.pointer_up()
+      expect answers_shown(tab)[3] == "Sep 1 – Sep 30, {year}"
+    }
+  }
+}
