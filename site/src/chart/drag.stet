@@ -4,7 +4,17 @@ import ../rules/period { Period }
 import ../state/form
 import ./scale { Scale }
 
-data Drag { pointer: Int, from_x: F64, plot_width: F64, original: Period, scale: Scale }
+// A click often slips by a few pixels, and each of them may be many days.
+const pixels_to_start = 4.0
+
+data Drag {
+  pointer: Int,
+  from_x: F64,
+  plot_width: F64,
+  original: Period,
+  scale: Scale,
+  has_started: Bool = false,
+}
 
 var held: Drag? = none
 
@@ -26,7 +36,10 @@ pub fn begin(event: PointerEvent, scale: Scale, original: Period) {
 pub fn follow(event: PointerEvent) {
   drag = @held else return
   if event.id != drag.pointer { return }
-  form.set_period(drag.scale.slid(drag.original, (event.client_x - drag.from_x) / drag.plot_width))
+  distance = event.client_x - drag.from_x
+  if not drag.has_started and distance.abs() < pixels_to_start { return }
+  @held = Drag { ..drag, has_started: true }
+  form.set_period(drag.scale.slid(drag.original, distance / drag.plot_width))
 }
 
 pub fn finish() { @held = none }

@@ -85,3 +85,12 @@ test "only a drag moves the dates, however many days a pixel is" with test_tabs 
     }
   }
 }
+
+test "once a drag has begun, it can settle just a day from where it started" with test_tabs {
+  tab = ask_for_billboards("2027-09-01", "2027-09-30")
+  (x, y) = point(tab, 11.0)
+  hold_and_move(tab, 20.0)
+  tab.point_at(css("#plot"), x, y)
+  tab.pointer_up()
+  expect answers_shown(tab)[3] == "Sep 2 – Oct 1, 2027"
+}
