@@ -95,3 +95,10 @@ test "the next request doesn't inherit the last client's name" {
   for control in ["1 month", "Continue", "Non-exclusive"] { tab.click(control) }
   expect tab.value("Client's name") == ""
 }
+
+test "the client's name outlasts a reload, as her answers do" {
+  tab = ask_for_september()
+  tab.type("Client's name", "Pier Coffee")
+  tab.reload()
+  expect tab.value("Client's name") == "Pier Coffee"
+}
