@@ -102,3 +102,17 @@ test "the client's name outlasts a reload, as her answers do" {
   tab.reload()
   expect tab.value("Client's name") == "Pier Coffee"
 }
+
+test "a reload changes nothing that the page shows of a finished request" {
+  tab = ask_for_september()
+  tab.type("Client's name", each("Pier Coffee", " Café “Zoë” "))
+  match each(0..3) {
+    0 => tab.press_in(css(".request .bar"), "right")
+    1 => tab.press_in(css(".request .bar"), "left")
+    else => tab.click("Start over")
+  }
+
+  before = tab.screen()
+  tab.reload()
+  expect tab.screen() == before
+}
