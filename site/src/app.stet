@@ -22,6 +22,7 @@ claim before book.start_new_list() { dialog.confirm returned true }
 claim never uses Storage.set except [
   Questionnaire,
   form.set_period,
+  form.set_client,
   form.finish,
   book.save,
   book.save_samples,

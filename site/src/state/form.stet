@@ -11,9 +11,10 @@ pub live answers = @saved.value
 pub var open: Question? = @answers.next_question()
 
 // Who is asking. It's only needed to record a license.
-pub var client = ""
+live saved_client = storage.slot<Text>("client", "", area: :session)
+pub live client = @saved_client.value
 
-pub fn set_client(name: Str) { @client = name }
+pub fn set_client(name: Str) { @saved_client.set(name) }
 
 pub fn ask(question: Question) {
   @open = question
@@ -28,7 +29,7 @@ pub fn advance() {
 
 pub fn start_over() {
   @saved.set(Answers {})
-  @client = ""
+  set_client("")
   advance()
 }
 
