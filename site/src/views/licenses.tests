@@ -104,3 +104,11 @@ test "a license that's outside the chart still refuses a request" {
   tab = ask_for_billboards("2040-01-31", "2040-02-09")
   expect tab.texts(css(".clash-reason strong, .free-start")) == ["Pier Coffee", "February 1, 2040"]
 }
+
+test "Undo in one tab doesn't open a dialog in another" {
+  (reader, other) = (open_tab("/"), open_tab("/"))
+  reader.click(css(".client", text: "Terra Magazine"))
+  remove_license(other, "Terra Magazine")
+  other.click("Undo")
+  expect reader.count(css("dialog")) == 0
+}
