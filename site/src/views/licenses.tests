@@ -112,3 +112,17 @@ test "Undo in one tab doesn't open a dialog in another" {
   other.click("Undo")
   expect reader.count(css("dialog")) == 0
 }
+
+test "a dialog stays open just until its license first leaves the list" {
+  tab = open_tab("/")
+  remove_license(tab, "Aster Airlines")
+  with_it = tab.stored(:unsent, "ledger") else panic("nothing was saved")
+  lists: List<Text> = [with_it, `{"licenses":[]}`, "damaged"]
+  tab.click(css(".client", text: "Terra Magazine"))
+  var has_left = false
+  for list in [lists[each(0..3)], lists[each(0..3)]] {
+    tab.store(:unsent, "ledger", list)
+    has_left = has_left or list != with_it
+    expect (tab.count(css("dialog")) == 0) == has_left
+  }
+}
