@@ -42,6 +42,14 @@ fn row_for(license: License) -> Row {
 
 pub view Licenses(ledger: Ledger) {
   var opened: Text? = none
+  live opened_license = ledger.licenses.first_where(it => it.id == @opened)
+
+  // Otherwise its dialog would open again if another tab put the license back.
+  task forget_a_removed_license {
+    run while @opened is not none and @opened_license is none
+
+    @opened = none
+  }
 
   live columns = [
     data_table.column("client", "Client"),
@@ -76,7 +84,7 @@ pub view Licenses(ledger: Ledger) {
       }
     </data_table.Table>
     if ledger.licenses.size > rows_without_footer { <data_table.Footer table={@table}/> }
-    if ledger.licenses.first_where(it => it.id == @opened) is some(license) {
+    if @opened_license is some(license) {
       <LicenseDialog license={license} on.close={@opened = none}/>
     }
   </section>
