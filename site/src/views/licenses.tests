@@ -1,4 +1,4 @@
-import test_tabs { css, open_tab, wait }
+import test_tabs { css, in_row, open_tab, wait }
 import ./steps { ask_for_billboards, grant_to, remove_license }
 
 with test_tabs
@@ -83,6 +83,18 @@ test "Undo doesn't list a license twice if it has come back meanwhile" {
   tab.store(:unsent, "ledger", none)
   tab.click("Undo")
   expect tab.count(css(".client", text: "Larkspur Books")) == 1
+}
+
+test "a sample that's put back among newer samples opens its own terms" {
+  open_tab("/").close()
+  wait(24h * 45)
+  tab = open_tab("/")
+  remove_license(tab, "Tidewater Bank")
+  tab.store(:local, "ledger", none)
+  tab.store(:unsent, "ledger", none)
+  tab.click("Undo")
+  tab.click(in_row("Jun 1, 2027", "Tidewater Bank"))
+  expect tab.has_text(css("dialog"), "from June 1, 2027")
 }
 
 test "once every sample is removed, they stay away" {
