@@ -5,3 +5,11 @@ test "all six samples can be granted, on whichever day she first visits" {
     expect sample_ledger(today).licenses.size == 6
   }
 }
+
+test "samples from any two visits share an id only if they're the same license" (a: u16, b: u16) {
+  for one in sample_ledger(Date.from_day_number(a)).licenses {
+    for other in sample_ledger(Date.from_day_number(b)).licenses {
+      expect (one.id == other.id) == (one == other)
+    }
+  }
+}
