@@ -31,7 +31,7 @@ fn Sample.territory(self) -> Territory {
 fn Sample.license(self, today: Date) -> License? {
   period = try months_from(try today.with_day(1).plus_months(@starts), @months)
   rights = Rights { usage: @usage, territory: @territory(), period, is_exclusive: @is_exclusive }
-  License { id: @name, client: @client, rights, fee: fee_for(rights).total }
+  License { id: "{@name}-{period.first}", client: @client, rights, fee: fee_for(rights).total }
 }
 
 pub fn sample_ledger(today: Date) -> Ledger {
