@@ -18,6 +18,15 @@ claim before book.save(_) { book.read_now returned some(_) }
 claim before book.save_samples() { book.read_now returned some(_) }
 claim before book.start_new_list() { dialog.confirm returned true }
 
+// No change costs her more than one license.
+claim before book.save(list) {
+  any book.read_now returned some(held) {
+    any removed: Text {
+      every license in held.licenses { license.id == removed or list.licenses.has(license) }
+    }
+  }
+}
+
 // Her answers and licenses change only by being saved, so there's no way around those rules.
 claim never uses Storage.set except [
   Questionnaire,

@@ -9,6 +9,8 @@ pub data Line { label: Text, rate: Text, amount: Int }
 pub fn lines(rights: Rights, fee: Fee) -> List<Line> {
   claim result.sum(line => line.amount)
     == fee.base + fee.territory.amount + fee.term.amount + fee.exclusivity.amount
+  claim result.map(line => line.amount)
+    == [fee.base, fee.territory.amount, fee.term.amount, fee.exclusivity.amount]
 
   [
     Line { label: wording.usage_label(rights.usage), rate: "base rate", amount: fee.base },

@@ -46,7 +46,7 @@ fn read_now() -> Ledger? {
   @ledger
 }
 
-// Every change goes through here, and app.stet claims that the check above comes first. It counts
+// Every change goes through here, and app.stet claims that the list was readable first. It counts
 // as made only if it can be read back.
 fn save(next: Ledger) -> Bool {
   @writer.set(next)
@@ -61,12 +61,18 @@ fn save(next: Ledger) -> Bool {
 
 // The clash is checked against what's saved now, since another tab may have granted something.
 pub fn grant(license: License) -> Grant {
+  claim if result == :granted {
+    any save(list) returned true { list.licenses.has(license) }
+  }
+
   var next = read_now() else return :unreadable
   next.grant_once(license) catch _ { return :taken }
   if save(next) { :granted } else { :unsaved }
 }
 
 pub fn remove(id: Text) -> Removal {
+  claim if result == :removed { save returned true }
+
   var next = read_now() else return :unreadable
   if not next.remove(id) { return :missing }
   if save(next) { :removed } else { :unsaved }
