@@ -2,6 +2,7 @@
 import ../rules/period { Period }
 import ../rules/wording { date_range, day_count, short_date }
 import ../state/form
+import ../state/today
 import ./drag
 import ./marks { Bar, Caption }
 import ./scale { Scale }
@@ -16,7 +17,10 @@ pub view RequestLane(scale: Scale, offers: [Period]) {
     for i, offer in offers key i {
       <div class="offer">
         <Caption scale={scale} period={offer}>
-          <em>"It would fit from {short_date(offer.first)}"</em>
+          <em>
+            "It would fit from {short_date(offer.first)}"
+            if offer.first < today.date.day_number() { ", which is already past" }
+          </em>
         </Caption>
         <div class="track"><Bar scale={scale} period={offer} is_exclusive={false}/></div>
       </div>

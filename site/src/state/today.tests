@@ -60,3 +60,21 @@ test "the samples are dated from her own month" {
   expect open_at_dates(zone: behind).texts(css(".advertising .caption"))[0]
     == "Halden Outdoor US & Canada · Dec 1, 2026 – Jul 31, 2027"
 }
+
+test "an offered start says that it's already past, from her midnight on" {
+  // The samples date from February here, so Halden's exclusive ends on July 31.
+  open_at_dates(zone: behind).close()
+  wait(24h * 154)
+  tab = open_at_dates(zone: behind)
+  tab.type("First day", "2027-07-20")
+  for control in ["1 month", "Continue", "Exclusive"] { tab.click(control) }
+  expect tab.texts(css(".offer .caption, .free-start, .past"))
+    == ["It would fit from Aug 1, 2027", "August 1, 2027"]
+
+  wait(61m)
+  expect tab.texts(css(".offer .caption, .free-start, .past")) == [
+    "It would fit from Aug 1, 2027, which is already past",
+    "August 1, 2027",
+    "That day is already past.",
+  ]
+}

@@ -14,5 +14,6 @@ dd { font-variant-numeric: lining-nums tabular-nums }
 .figure { margin: 0; font: 700 2.1rem / 1.15 var(--font-serif); font-variant-numeric: lining-nums }
 
 .clash-reason { margin-bottom: 0.5rem }
+.past { color: var(--red); font-weight: 700 }
 .sooner { margin-top: 1.25rem }
 .actions { display: flex; flex-wrap: wrap; gap: 0.5rem; margin-top: 0.9rem }

@@ -1,7 +1,7 @@
 // How the questionnaire ends: with a fee and its terms, or with a refusal.
 import ../rules/fee { Fee }
 import ../rules/ledger { License }
-import ../rules/period { Period }
+import ../rules/period { Day, Period }
 import ../rules/quote
 import ../rules/rights { Rights }
 import ../rules/verdict { Refusal, decide }
@@ -65,6 +65,7 @@ view Refused(request: Rights, refusal: Refusal) {
       if refusal.sooner is none { "Earliest free start" } else { "Next free start" }
     </h3>
     <p class="figure free-start">{long_date(later.first)}</p>
+    <PastWarning day={later.first}/>
     <p class="hint">"The same {day_count(later)} would end on {long_date(later.last)}."</p>
     <div class="actions">
       <button class="primary" on.click={move_to(later)}>"Quote from that day"</button>
@@ -81,6 +82,10 @@ view Refused(request: Rights, refusal: Refusal) {
       <button on.click={move_to(sooner)}>"Quote from the sooner day"</button>
     </div>
   }
+}
+
+view PastWarning(day: Day) {
+  if day < today.date.day_number() { <p class="hint past">"That day is already past."</p> }
 }
 
 view Clash(request: Rights, license: License) {
