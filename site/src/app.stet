@@ -32,6 +32,7 @@ claim never uses Storage.set except [
   Questionnaire,
   form.set_period,
   form.set_client,
+  form.set_agreed_fee,
   form.finish,
   book.save,
   book.save_samples,

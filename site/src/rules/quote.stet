@@ -1,23 +1,40 @@
 // What the client is told: the lines of the fee, and the terms in plain words.
-import ./fee { Fee, Surcharge, Term, region_count, term_of }
+import ./fee { Surcharge, Term, region_count, term_of }
+import ./price { Price }
 import ./rights { Rights, Usage }
 import ./samples { picture_title }
 import ./wording { dollars, long_date }
 
-pub data Line { label: Text, rate: Text, amount: Int }
+pub data Line { label: Text, rate: Text, amount: Int, is_signed: Bool = false }
 
-pub fn lines(rights: Rights, fee: Fee) -> List<Line> {
-  claim result.sum(line => line.amount)
-    == fee.base + fee.territory.amount + fee.term.amount + fee.exclusivity.amount
-  claim result.map(line => line.amount)
-    == [fee.base, fee.territory.amount, fee.term.amount, fee.exclusivity.amount]
+pub fn Line.figure(self) -> Text {
+  if @is_signed { wording.signed_dollars(@amount) } else { dollars(@amount) }
+}
 
-  [
+pub fn lines(rights: Rights, price: Price) -> List<Line> {
+  spec rates = price.rates
+  spec usual = [rates.base, rates.territory.amount, rates.term.amount, rates.exclusivity.amount]
+  spec adjustment = price.total - rates.total
+  claim result.sum(line => line.amount) == usual.sum() + adjustment
+  claim if adjustment == 0 {
+    result.map(line => line.amount) == usual
+  } else {
+    result.map(line => line.amount) == usual + [adjustment]
+  }
+
+  fee = price.rates
+  var items: List<Line> = [
     Line { label: wording.usage_label(rights.usage), rate: "base rate", amount: fee.base },
     surcharge_line(region_count(rights.territory).with_noun("region", "regions"), fee.territory),
     surcharge_line(term_label(term_of(rights.period.days())), fee.term),
     surcharge_line(wording.exclusivity_label(rights.is_exclusive), fee.exclusivity),
   ]
+  if price.adjustment() != 0 { items.push(adjustment_line(price)) }
+  items
+}
+
+fn adjustment_line(price: Price) -> Line {
+  Line { label: "Adjustment", rate: "as agreed", amount: price.adjustment(), is_signed: true }
 }
 
 fn surcharge_line(label: Str, surcharge: Surcharge) -> Line {
@@ -64,14 +81,14 @@ fn exclusivity_term(rights: Rights) -> Text {
 }
 
 // The whole quote, to paste into an email.
-pub fn as_text(rights: Rights, fee: Fee) -> Text {
-  items = lines(rights, fee).map(line => "{line.label} ({line.rate}): {dollars(line.amount)}")
+pub fn as_text(rights: Rights, price: Price) -> Text {
+  items = lines(rights, price).map(line => "{line.label} ({line.rate}): {line.figure()}")
   """
     License quote for “{picture_title}”
 
     {items.join("\n")}
-    Total: {dollars(fee.total)}
+    Total: {dollars(price.total)}
 
-    {terms(rights, fee.total).join("\n")}
+    {terms(rights, price.total).join("\n")}
     """
 }

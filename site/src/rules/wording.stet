@@ -6,6 +6,10 @@ import ./rights { Region, Usage }
 
 pub fn dollars(amount: Int) -> Text { "${amount.with_commas()}" }
 
+pub fn signed_dollars(amount: Int) -> Text {
+  if amount < 0 { "−{dollars(-amount)}" } else { "+{dollars(amount)}" }
+}
+
 pub fn day_count(period: Period) -> Text { period.days().with_noun("day", "days") }
 
 pub fn short_month(date: Date) -> Text { time.month_names[date.month - 1].first_bytes(3) }

@@ -1,20 +1,35 @@
-// Her answers so far, and the question that's open. Each tab has its own, which outlast a reload.
+// What she has entered, and the question that's open. Each tab has its own, which outlast a reload.
 import storage
 import time { Date }
 import ../rules/answers { Answers, Question }
+import ../rules/draft { Draft }
 import ../rules/period { Period }
 import ../rules/rights { Placement, PrintRun, Region, Use }
 
-live saved = storage.slot("answers", Answers {}, area: :session)
+live saved_answers = storage.slot("answers", Answers {}, area: :session)
+live saved_client = storage.slot<Text>("client", "", area: :session)
+live saved_fee = storage.slot<Text>("agreed_fee", "", area: :session)
 
-pub live answers = @saved.value
+pub live draft =
+  Draft { answers: @saved_answers.value, client: @saved_client.value, agreed_fee: @saved_fee.value }
+pub live answers = @draft.answers
 pub var open: Question? = @answers.next_question()
 
-// Who is asking. It's only needed to record a license.
-live saved_client = storage.slot<Text>("client", "", area: :session)
-pub live client = @saved_client.value
+fn keep(next: Draft) {
+  @saved_fee.set(next.agreed_fee)
+  @saved_answers.set(next.answers)
+  @saved_client.set(next.client)
+}
 
-pub fn set_client(name: Str) { @saved_client.set(name) }
+fn change(make_change: fn(edit Answers)) {
+  var next = copy @answers
+  make_change(edit next)
+  keep(@draft.with_answers(next))
+}
+
+pub fn set_client(name: Str) { keep(Draft { ..@draft, client: name }) }
+
+pub fn set_agreed_fee(typed: Str) { keep(Draft { ..@draft, agreed_fee: typed }) }
 
 pub fn ask(question: Question) {
   @open = question
@@ -28,8 +43,7 @@ pub fn advance() {
 }
 
 pub fn start_over() {
-  @saved.set(Answers {})
-  set_client("")
+  keep(Draft {})
   advance()
 }
 
@@ -37,35 +51,35 @@ pub fn start_over() {
 pub fn finish() { start_over() }
 
 pub fn choose_use(use: Use) {
-  @saved.change(it => it.use = use)
+  change(it => it.use = use)
   advance()
 }
 
 pub fn choose_print_run(print_run: PrintRun) {
-  @saved.change(it => it.print_run = print_run)
+  change(it => it.print_run = print_run)
   advance()
 }
 
 pub fn choose_placement(placement: Placement) {
-  @saved.change(it => it.placement = placement)
+  change(it => it.placement = placement)
   advance()
 }
 
 pub fn choose_exclusivity(is_exclusive: Bool) {
-  @saved.change(it => it.is_exclusive = is_exclusive)
+  change(it => it.is_exclusive = is_exclusive)
   advance()
 }
 
 pub fn set_region(region: Region, is_chosen: Bool) {
-  @saved.change(it => it.set_region(region, is_chosen))
+  change(it => it.set_region(region, is_chosen))
 }
 
 pub fn set_worldwide(is_chosen: Bool) {
-  @saved.change(it => it.regions = Region.all.filter(_ => is_chosen))
+  change(it => it.regions = Region.all.filter(_ => is_chosen))
 }
 
-pub fn set_first_day(date: Date?) { @saved.change(it => it.first_day = date) }
+pub fn set_first_day(date: Date?) { change(it => it.first_day = date) }
 
-pub fn set_last_day(date: Date?) { @saved.change(it => it.last_day = date) }
+pub fn set_last_day(date: Date?) { change(it => it.last_day = date) }
 
-pub fn set_period(period: Period) { @saved.change(it => it.set_period(period)) }
+pub fn set_period(period: Period) { change(it => it.set_period(period)) }

@@ -1,27 +1,23 @@
 // Recording a quote that the client has accepted, so that later requests are checked against it.
 import page
-import unicode
 import widgets/toasts
 import ../rules/ledger { License }
-import ../rules/rights { Rights }
 import ../state/book
 import ../state/form
 import ./warnings { say_unreadable, say_unsaved }
 
-pub view GrantForm(request: Rights, total: Int) {
-  live client = unicode.trim(form.client)
+pub view GrantForm() {
+  live is_ready = form.draft.license("") is not none
 
-  <form
-    on.submit={record(License { id: page.uuid(), client: @client, rights: request, fee: total })}
-  >
+  <form on.submit={if form.draft.license(page.uuid()) is some(license) { record(license) }}>
     <h3 class="kicker">"If they accept"</h3>
     <input
       aria-label="Client's name"
       placeholder="Client's name"
-      value={form.client}
+      value={form.draft.client}
       on.input={form.set_client(value)}
     />
-    <button class="primary" disabled={@client.is_empty()}>"Record as granted"</button>
+    <button class="primary" disabled={not @is_ready}>"Record as granted"</button>
   </form>
 }
 

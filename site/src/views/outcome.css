@@ -13,7 +13,12 @@ dd { font-variant-numeric: lining-nums tabular-nums }
 .total dt { font: 700 1.1rem var(--font-serif) }
 .figure { margin: 0; font: 700 2.1rem / 1.15 var(--font-serif); font-variant-numeric: lining-nums }
 
+.agreed { display: flex; align-items: center; justify-content: space-between; gap: 1rem; margin-top: 0.9rem }
+.agreed label { margin: 0; font-size: 0.87rem; font-weight: 600 }
+.agreed input { width: 9rem; text-align: end; font-variant-numeric: lining-nums tabular-nums }
+#fee-mistake { margin-top: 0.3rem }
+
 .clash-reason { margin-bottom: 0.5rem }
-.past { color: var(--red); font-weight: 700 }
+.past, #fee-mistake { color: var(--red); font-weight: 700 }
 .sooner { margin-top: 1.25rem }
 .actions { display: flex; flex-wrap: wrap; gap: 0.5rem; margin-top: 0.9rem }

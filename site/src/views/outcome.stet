@@ -1,7 +1,7 @@
 // How the questionnaire ends: with a fee and its terms, or with a refusal.
-import ../rules/fee { Fee }
 import ../rules/ledger { License }
 import ../rules/period { Day, Period }
+import ../rules/price { Price }
 import ../rules/quote
 import ../rules/rights { Rights }
 import ../rules/verdict { Refusal, decide }
@@ -18,7 +18,7 @@ pub view Outcome() {
   <section id="outcome" tabindex="-1" aria-labelledby="verdict">
     if book.ledger is some(ledger) {
       match decide(ledger, request, today.date.day_number()) {
-        :quoted(fee) => <Quote request={request} fee={fee}/>
+        :quoted(fee) => <Quote request={request} price={form.draft.price(fee)}/>
         :refused(refusal) => <Refused request={request} refusal={refusal}/>
       }
     } else {
@@ -35,24 +35,48 @@ view Unchecked() {
   </p>
 }
 
-view Quote(request: Rights, fee: Fee) {
+view Quote(request: Rights, price: Price) {
+  live is_invalid = form.draft.entry() == :invalid
+
   <header class="section-head"><h2 id="verdict" class="kicker">"Clear to license"</h2></header>
   <dl>
-    for i, line in quote.lines(request, fee) key i {
+    for i, line in quote.lines(request, price) key i {
       <div class="fee-line">
         <dt>"{line.label} " <span class="hint">{line.rate}</span></dt>
-        <dd>{dollars(line.amount)}</dd>
+        <dd>{line.figure()}</dd>
       </div>
     }
-    <div class="total"><dt>"Fee"</dt><dd class="figure">{dollars(fee.total)}</dd></div>
+    <div class="total"><dt>"Fee"</dt><dd class="figure">{dollars(price.total)}</dd></div>
   </dl>
   <p class="hint">"Each percentage is of all the lines above it."</p>
+  <AgreedFeeField is_invalid={@is_invalid}/>
   <h3 class="kicker">"The terms"</h3>
-  <Terms rights={request} total={fee.total}/>
+  <Terms rights={request} total={price.total}/>
   <div class="actions">
-    <CopyButton label="Copy the quote" text={quote.as_text(request, fee)}/>
+    <CopyButton label="Copy the quote" text={quote.as_text(request, price)} disabled={@is_invalid}/>
   </div>
-  <GrantForm request={request} total={fee.total}/>
+  <GrantForm/>
+}
+
+view AgreedFeeField(is_invalid: Bool) {
+  <div class="agreed">
+    <label for="agreed-fee">"Agreed fee"</label>
+    <input
+      id="agreed-fee"
+      inputmode="numeric"
+      autocomplete="off"
+      placeholder="Optional"
+      aria-invalid={is_invalid}
+      aria-describedby="fee-mistake"
+      value={form.draft.agreed_fee}
+      on.input={form.set_agreed_fee(value)}
+    />
+  </div>
+  <p id="fee-mistake" class="hint" aria-live="polite">
+    if is_invalid {
+      "Give whole dollars from $0 to $9,999,999, or leave it empty."
+    }
+  </p>
 }
 
 view Refused(request: Rights, refusal: Refusal) {

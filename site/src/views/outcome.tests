@@ -1,5 +1,8 @@
-import test_tabs { css }
-import ./steps { answers_shown, ask_for_billboards, toggle_regions }
+import test_tabs { BrowserTab, css }
+import ./steps {
+  answers_shown, ask_for_a_year, ask_for_billboards, choose_exclusivity, grant_to, rows, sums_shown,
+  toggle_regions,
+}
 
 with test_tabs
 
@@ -87,4 +90,84 @@ test "a free start before the one that was asked for can be taken instead" {
   expect tab.texts(css(".sooner strong")) == ["September 1, 2027"]
   tab.click("Quote from the sooner day")
   expect answers_shown(tab)[3] == "Sep 1 – Sep 10, 2027" and tab.is_visible("Clear to license")
+}
+
+test "an agreed fee is the fee in the lines, the terms, the copied quote and the record" {
+  tab = ask_for_a_year()
+  expect sums_shown(tab) == ["Fee $4,680"]
+  tab.type("Agreed fee", "4,680")
+  expect sums_shown(tab) == ["Fee $4,680"]
+  tab.type("Agreed fee", "$5,000")
+  expect sums_shown(tab) == ["Adjustment as agreed +$320", "Fee $5,000"]
+  tab.type("Agreed fee", "0")
+  expect sums_shown(tab) == ["Adjustment as agreed −$4,680", "Fee $0"]
+  tab.type("Agreed fee", "4000")
+  expect sums_shown(tab) == ["Adjustment as agreed −$680", "Fee $4,000"]
+  expect tab.has_text(css(".terms"), "The fee is $4,000,")
+
+  tab.click("Copy the quote")
+  copied = tab.copied() else panic("nothing was copied")
+  expect copied.contains("(included): $0\nAdjustment (as agreed): −$680\nTotal: $4,000\n\n")
+  expect copied.contains("The fee is $4,000,")
+
+  grant_to(tab, "Pier Coffee")
+  expect rows(tab)[2]
+    == "Pier Coffee Advertising Latin America Mar 1, 2027 Feb 29, 2028 Non-exclusive $4,000"
+}
+
+test "an agreed fee that isn't whole dollars is explained, and blocks copying and recording" {
+  tab = ask_for_a_year()
+  tab.type("Client's name", "Pier Coffee")
+  for typed in ["12.50", "-5", "abc", "10000000"] {
+    tab.type("Agreed fee", typed)
+    expect tab.is_visible("Give whole dollars from $0 to $9,999,999, or leave it empty.")
+    expect tab.is_disabled("Copy the quote") and tab.is_disabled("Record as granted")
+    tab.press_in("Client's name", "enter")
+    expect rows(tab).size == 6
+  }
+
+  tab.type("Agreed fee", "")
+  expect tab.is_enabled("Copy the quote") and tab.is_enabled("Record as granted")
+  expect not tab.has_text(css("#outcome"), "Give whole dollars")
+}
+
+test "an agreed fee outlasts a reload, a name and the same answer, but not a different one" {
+  tab = ask_for_a_year()
+  tab.type("Agreed fee", "4000")
+  tab.type("Client's name", "Pier Coffee")
+  choose_exclusivity(tab, "Non-exclusive")
+  tab.reload()
+  expect tab.value("Agreed fee") == "4000"
+  choose_exclusivity(tab, "Exclusive")
+  expect tab.value("Agreed fee") == "" and sums_shown(tab) == ["Fee $9,360"]
+  choose_exclusivity(tab, "Non-exclusive")
+  expect tab.value("Agreed fee") == "" and tab.value("Client's name") == "Pier Coffee"
+}
+
+test "every other way of changing the request empties the agreed fee too" {
+  tab = ask_for_a_year()
+  changes: List<List<Text>> = [
+    ["Change use", "Editorial", "Up to 10,000 copies"],
+    ["Change print run", "Up to 100,000 copies"],
+    ["Change use", "Advertising"],
+    ["Change placement", "Web and social media"],
+    ["Change territory", "Africa & Middle East"],
+    ["Change dates", "1 month"],
+  ]
+  for controls in changes {
+    expect_emptied(tab, () => {
+      for control in controls { tab.click(control) }
+    })
+  }
+
+  expect_emptied(tab, () => tab.type("Last day", "2027-09-30"))
+  expect_emptied(tab, () => tab.type("First day", "2027-09-01"))
+  expect_emptied(tab, () => tab.press_in(css(".request .bar"), "right"))
+  expect_emptied(tab, () => toggle_regions(tab, ["Worldwide"]))
+}
+
+fn expect_emptied(tab: BrowserTab, change: fn()) {
+  tab.type("Agreed fee", "4000")
+  change()
+  expect tab.value("Agreed fee") == ""
 }

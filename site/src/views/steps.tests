@@ -39,3 +39,20 @@ pub fn remove_license(tab: BrowserTab, client: Str) {
   tab.click(css(".client", text: client))
   tab.click("Remove")
 }
+
+// A year of billboards in Latin America, which the rates price at $4,680.
+pub fn ask_for_a_year() -> BrowserTab {
+  tab = ask_for_billboards("2027-03-01", "2028-02-29")
+  toggle_regions(tab, ["US & Canada", "Latin America"])
+  tab
+}
+
+pub fn choose_exclusivity(tab: BrowserTab, exclusivity: Str) {
+  tab.click("Change exclusivity")
+  tab.click(exclusivity)
+}
+
+// The quote's lines that come after the four from the rates.
+pub fn sums_shown(tab: BrowserTab) -> List<Text> { tab.texts(css("#outcome dl > div"))[4..] }
+
+pub fn rows(tab: BrowserTab) -> List<Text> { tab.texts(css("tbody tr:has(.client)")) }

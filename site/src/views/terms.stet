@@ -6,8 +6,8 @@ pub view Terms(rights: Rights, total: Int) {
   <p class="prose terms">{quote.terms(rights, total).join(" ")}</p>
 }
 
-pub view CopyButton(label: Str, text: Str) {
-  <button type="button" on.click={copy_text(text)}>{label}</button>
+pub view CopyButton(label: Str, text: Str, ...button) {
+  <button type="button" on.click={copy_text(text)} ...>{label}</button>
 }
 
 action copy_text(text: Text) {
