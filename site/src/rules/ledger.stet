@@ -8,6 +8,9 @@ pub data License { key id: Text, client: Text, rights: Rights, fee: Int }
 
 pub data Taken { clashes: List<License> }
 
+// Why a license couldn't be replaced.
+pub type Conflict = missing | changed | taken
+
 // No two licenses clash. Other files can't write the list, so only the functions here have to keep
 // that true.
 pub type Ledger { pub readonly licenses: List<License> }
@@ -74,6 +77,57 @@ pub fn Ledger.remove(edit self, id: Str) -> Bool {
   position = @licenses.find_where(license => license.id == id) else return false
   _ = @licenses.remove(position)
   true
+}
+
+pub fn Ledger.position_of(self, id: Str) -> Int? {
+  claim (result is none) == every license in @licenses { license.id != id }
+  claim if result is some(at) {
+    0 <= at < @licenses.size
+      and @licenses[at].id == id
+      and every earlier in 0..at { @licenses[earlier].id != id }
+  }
+
+  @licenses.find_where(license => license.id == id)
+}
+
+pub fn Ledger.find(self, id: Str) -> License? { @licenses[try @position_of(id)] }
+
+// The licenses that a request is checked against, which are all but one that it amends.
+pub fn Ledger.apart_from(self, amended: License?) -> Ledger {
+  var others = self
+  if amended is some(license) { _ = others.remove(license.id) }
+  others
+}
+
+// Undo is the same step, the other way round. Returns none if the license was replaced.
+pub fn Ledger.replace(edit self, original: License, amended: License) -> Conflict? {
+  spec held = old @licenses
+  claim result == match old @position_of(original.id) {
+    none => some(Conflict.missing)
+    some(at) if held[at] != original => some(Conflict.changed)
+    some(at) if any i, other in held { i != at and amended.rights.clashes_with(other.rights) } =>
+      some(Conflict.taken)
+    else => none
+  }
+
+  // Just that license is replaced, in its place, or else nothing changes.
+  claim if result is none {
+    @licenses.size == held.size and any at in 0..held.size {
+      held[at] == original
+        and @licenses[at] == amended
+        and every i in 0..held.size { i == at or @licenses[i] == held[i] }
+    }
+  } else {
+    identical(self, old self)
+  }
+
+  claim every license in held { license.id == original.id or @licenses.has(license) }
+
+  position = @position_of(original.id) else return :missing
+  if @licenses[position] != original { return :changed }
+  if not @apart_from(original).clashes(amended.rights).is_empty() { return :taken }
+  @licenses[position] = amended
+  none
 }
 
 // This is the harm that must never happen. A client who paid for an exclusive never finds that

@@ -52,3 +52,27 @@ test "any ledger reads back as it was saved" (licenses: List<License>) {
 
   expect json.try_decode<Ledger>(json.encode(ledger)) == ledger
 }
+
+test "a license is replaced in its place, and doesn't clash with itself" {
+  var ledger =
+    ledger_of([exclusive("2027-06-01", "2027-06-30"), exclusive("2027-08-01", "2027-08-31")])
+  (june, august) = (copy ledger.licenses[0], copy ledger.licenses[1])
+  longer = License { ..june, client: "Pier", rights: exclusive("2027-06-01", "2027-07-31"), fee: 7 }
+  expect ledger.replace(june, longer) is none
+  expect ledger.licenses == [longer, august]
+  expect ledger.replace(longer, june) is none
+  expect ledger.licenses == [june, august]
+}
+
+test "nothing is replaced if the license has gone or changed, or would clash with its client's other" {
+  june = license("Pier", exclusive("2027-06-01", "2027-06-30"))
+  august = License { ..june, id: "second", rights: exclusive("2027-08-01", "2027-08-31") }
+  var ledger = Ledger()
+  for next in [june, august] { ledger.grant(next) }
+
+  too_long = License { ..june, rights: exclusive("2027-06-01", "2027-08-01") }
+  expect ledger.replace(june, too_long) == :taken
+  expect ledger.replace(License { ..june, fee: 99 }, june) == :changed
+  expect ledger.replace(License { ..june, id: "gone" }, june) == :missing
+  expect ledger.licenses == [june, august]
+}
