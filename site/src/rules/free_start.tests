@@ -29,3 +29,12 @@ test "nothing is free after a license that runs to the end of the calendar" {
   ledger = ledger_of([exclusive("2027-01-01", "9999-12-31")])
   expect earliest_free(ledger, exclusive("2027-04-05", "2027-04-14"), day("2027-04-05")) is none
 }
+
+test "the free part ends before the earliest clash, and may be one day or nothing" {
+  ledger = ledger_of([exclusive("2027-05-11", "2027-05-31"), exclusive("2027-04-01", "2027-04-30")])
+  expect free_part(ledger, exclusive("2027-03-31", "9999-12-31"))
+    == dates("2027-03-31", "2027-03-31")
+  expect free_part(ledger, exclusive("2027-05-01", "2027-05-11"))
+    == dates("2027-05-01", "2027-05-10")
+  expect free_part(ledger, exclusive(each("2027-04-01", "2027-04-30"), "2027-06-30")) is none
+}

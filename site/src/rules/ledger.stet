@@ -93,9 +93,9 @@ pub fn Ledger.position_of(self, id: Str) -> Int? {
 pub fn Ledger.find(self, id: Str) -> License? { @licenses[try @position_of(id)] }
 
 // The licenses that a request is checked against, which are all but one that it amends.
-pub fn Ledger.apart_from(self, amended: License?) -> Ledger {
+pub fn Ledger.apart_from(self, amended_id: Str?) -> Ledger {
   var others = self
-  if amended is some(license) { _ = others.remove(license.id) }
+  if amended_id is some(id) { _ = others.remove(id) }
   others
 }
 
@@ -125,7 +125,7 @@ pub fn Ledger.replace(edit self, original: License, amended: License) -> Conflic
 
   position = @position_of(original.id) else return :missing
   if @licenses[position] != original { return :changed }
-  if not @apart_from(original).clashes(amended.rights).is_empty() { return :taken }
+  if not @apart_from(original.id).clashes(amended.rights).is_empty() { return :taken }
   @licenses[position] = amended
   none
 }

@@ -1,29 +1,33 @@
 // The answer to a complete request: a fee, or a refusal with the dates that would work.
 import ./answers { Answers, start_of_year_1000 }
 import ./fee { Fee, fee_for }
-import ./free_start { earliest_free, is_free }
+import ./free_start { earliest_free, free_part, is_free, is_free_through }
 import ./ledger { Ledger, License }
 import ./period { Day, Period }
 import ./rights { Rights }
 
 // `later` is the earliest free period from the start that was asked for. `sooner` is the earliest
-// from today, if that begins before the request does.
-pub data Refusal { clashes: List<License>, later: Period?, sooner: Period? }
+// from today, if that begins before the request does. `shorter` is only offered for an amendment,
+// and runs from the first day that was asked for to the latest last day that's free.
+pub data Refusal { clashes: List<License>, later: Period?, sooner: Period?, shorter: Period? }
 
 pub type Verdict = quoted(Fee) | refused(Refusal)
 
-pub fn decide(ledger: Ledger, request: Rights, today: Day) -> Verdict {
-  claim (result is :refused(_)) == any held in ledger.licenses { request.clashes_with(held.rights) }
+pub fn decide(ledger: Ledger, request: Rights, today: Day, amended_id: Str? = none) -> Verdict {
+  spec rivals = ledger.apart_from(amended_id)
+  claim (result is :refused(_)) == any held in rivals.licenses { request.clashes_with(held.rights) }
   claim if result is :quoted(fee) { fee == fee_for(request) }
   claim if result is :refused(refusal) {
-    refusal.clashes == ledger.clashes(request)
-      and refusal.later == earliest_free(ledger, request, request.period.first)
+    refusal.clashes == rivals.clashes(request)
+      and refusal.later == earliest_free(rivals, request, request.period.first)
   }
 
-  clashes = ledger.clashes(request)
+  others = ledger.apart_from(amended_id)
+  clashes = others.clashes(request)
   if clashes.is_empty() { return :quoted(fee_for(request)) }
-  later = earliest_free(ledger, request, request.period.first)
-  :refused(Refusal { clashes, later, sooner: free_before(ledger, request, today) })
+  later = earliest_free(others, request, request.period.first)
+  shorter = if amended_id is none { none } else { free_part(others, request) }
+  :refused(Refusal { clashes, later, sooner: free_before(others, request, today), shorter })
 }
 
 fn free_before(ledger: Ledger, request: Rights, today: Day) -> Period? {
@@ -31,31 +35,76 @@ fn free_before(ledger: Ledger, request: Rights, today: Day) -> Period? {
   if period.first < request.period.first { period } else { none }
 }
 
+// A new request is checked against every license, and an amendment against every one but its own.
+pub proof fn only_the_amended_license_is_ignored(
+  ledger: Ledger,
+  request: Rights,
+  today: Day,
+  id: Str,
+) {
+  claim ledger.apart_from(none) == ledger
+  claim (decide(ledger, request, today, amended_id: id) is :refused(_))
+    == any i, held in ledger.licenses {
+      ledger.position_of(id) != i and request.clashes_with(held.rights)
+    }
+}
+
 // The sooner offer is the earliest free start from today that's before the one that was asked for.
-pub proof fn sooner_offer_is_the_earliest(ledger: Ledger, request: Rights, today: Day) {
-  spec verdict = decide(ledger, request, today)
+pub proof fn sooner_offer_is_the_earliest(
+  ledger: Ledger,
+  request: Rights,
+  today: Day,
+  amended_id: Str?,
+) {
+  spec verdict = decide(ledger, request, today, amended_id: amended_id)
+  spec others = ledger.apart_from(amended_id)
 
   claim if verdict is :refused(refusal) and refusal.sooner is some(offer) {
     today <= offer.first < request.period.first
       and offer.days() == request.period.days()
-      and is_free(ledger, request, offer.first)
+      and is_free(others, request, offer.first)
   }
 
   // It's made whenever there's such a start, and passes over none.
   claim if verdict is :refused(refusal) {
     every start: Day {
-      if today <= start < request.period.first and is_free(ledger, request, start) {
+      if today <= start < request.period.first and is_free(others, request, start) {
         refusal.sooner is some(offer) and offer.first <= start
       }
     }
   }
 }
 
+// The last day that's offered is the latest free one, and is offered whenever there is one.
+pub proof fn last_day_offered_is_the_latest(ledger: Ledger, request: Rights, today: Day, id: Str) {
+  spec verdict = decide(ledger, request, today, amended_id: id)
+
+  claim if verdict is :refused(refusal) and refusal.shorter is some(period) {
+    period.first == request.period.first
+      and decide(ledger, Rights { ..request, period }, today, amended_id: id) is :quoted(_)
+  }
+
+  claim if verdict is :refused(refusal) {
+    every last: Day {
+      if is_free_through(ledger.apart_from(id), request, last) {
+        refusal.shorter is some(offer) and last <= offer.last
+      }
+    }
+  }
+}
+
 // She never offers a client other dates, only to have to refuse those too.
-pub proof fn offered_dates_are_quoted(ledger: Ledger, request: Rights, today: Day, period: Period) {
-  claim if decide(ledger, request, today) is :refused(refusal)
+pub proof fn offered_dates_are_quoted(
+  ledger: Ledger,
+  request: Rights,
+  today: Day,
+  amended_id: Str?,
+  period: Period,
+) {
+  claim if decide(ledger, request, today, amended_id: amended_id) is :refused(refusal)
       and (refusal.later == period or refusal.sooner == period) {
-    decide(ledger, Rights { ..request, period }, today) == :quoted(fee_for(request))
+    decide(ledger, Rights { ..request, period }, today, amended_id: amended_id)
+      == :quoted(fee_for(request))
   }
 }
 
@@ -64,12 +113,13 @@ pub proof fn taking_an_offer_keeps_the_request(
   answers: Answers,
   ledger: Ledger,
   today: Day,
+  amended_id: Str?,
   offer: Period,
 ) {
   require today >= start_of_year_1000
   claim if answers.request() is some(request)
-      and decide(ledger, request, today) is :refused(refusal)
-      and (refusal.later == offer or refusal.sooner == offer) {
+      and decide(ledger, request, today, amended_id: amended_id) is :refused(refusal)
+      and (refusal.later == offer or refusal.sooner == offer or refusal.shorter == offer) {
     after_taking(answers, offer).request() == Rights { ..request, period: offer }
   }
 }
