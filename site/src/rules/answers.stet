@@ -142,6 +142,21 @@ pub fn Answers.set_period(edit self, period: Period) {
   @last_day = Date.from_day_number(period.last)
 }
 
+// The answers that ask for just these rights.
+pub fn answers_for(rights: Rights) -> Answers {
+  claim if rights.period.first >= start_of_year_1000 { result.request() == rights }
+
+  var answers =
+    Answers { use: rights.use(), regions: rights.territory, is_exclusive: rights.is_exclusive }
+  answers.set_period(rights.period)
+  match rights.usage {
+    :editorial(print_run) => answers.print_run = print_run
+    :advertising(placement) => answers.placement = placement
+  }
+
+  answers
+}
+
 // Whatever was answered on the other branch, the request and its fee are the same.
 pub proof fn abandoned_answers_never_count(
   answers: Answers,

@@ -1,6 +1,7 @@
 // What the client pays, which is what the rates say unless another fee was agreed.
 import unicode
-import ./fee { Fee }
+import ./fee { Fee, fee_for }
+import ./ledger { License }
 
 pub type AgreedFee = Int where 0 <= it <= 9_999_999
 
@@ -20,12 +21,27 @@ pub fn read_entry(typed: Str) -> Entry {
   :agreed(agreed)
 }
 
-// `total` is the fee for the terms and the record.
-pub data Price { rates: Fee, total: Int }
+// `total` is the fee for the terms and the record. Only an amendment has a fee `on_record`.
+pub data Price { rates: Fee, total: Int, is_agreed: Bool, on_record: Int? }
 
-pub fn price_for(rates: Fee, entry: Entry) -> Price {
-  total = if entry is :agreed(agreed) { agreed } else { rates.total }
-  Price { rates, total }
+pub fn price_for(rates: Fee, entry: Entry, original: License?) -> Price {
+  claim result.rates == rates and result.on_record == original?.fee
+  claim if entry is :agreed(agreed) {
+    result.total == agreed
+  } else if original is some(license) {
+    // The fee moves by as much as the rates' price does, and stops at $0.
+    result.total == max(0, license.fee + (rates.total - fee_for(license.rights).total))
+  } else {
+    result.total == rates.total
+  }
+
+  total = match (entry, original.map(it => it.fee - fee_for(it.rights).total)) {
+    (:agreed(agreed), _) => Int(agreed)
+    (_, some(carried_over)) => max(0, rates.total + carried_over)
+    (_, none) => rates.total
+  }
+
+  Price { rates, total, is_agreed: entry is :agreed(_), on_record: original?.fee }
 }
 
 pub fn Price.adjustment(self) -> Int { @total - @rates.total }

@@ -1,5 +1,6 @@
 // What the client is told: the lines of the fee, and the terms in plain words.
 import ./fee { Surcharge, Term, region_count, term_of }
+import ./ledger { License }
 import ./price { Price }
 import ./rights { Rights, Usage }
 import ./samples { picture_title }
@@ -34,7 +35,8 @@ pub fn lines(rights: Rights, price: Price) -> List<Line> {
 }
 
 fn adjustment_line(price: Price) -> Line {
-  Line { label: "Adjustment", rate: "as agreed", amount: price.adjustment(), is_signed: true }
+  rate = if price.is_agreed { "as agreed" } else { "carried over" }
+  Line { label: "Adjustment", rate, amount: price.adjustment(), is_signed: true }
 }
 
 fn surcharge_line(label: Str, surcharge: Surcharge) -> Line {
@@ -49,6 +51,24 @@ fn term_label(term: Term) -> Text {
     :half_year => "Up to 6 months"
     :years(years) => "Up to {years.with_noun("year", "years")}"
   }
+}
+
+pub data BalanceLine { key label: Text, amount: Int? }
+
+// What comes under an amendment's fee.
+pub fn balance(price: Price) -> List<BalanceLine> {
+  on_record = price.on_record else return []
+  [BalanceLine { label: "Already agreed", amount: on_record }, amount_due(price.total - on_record)]
+}
+
+fn amount_due(change: Int) -> BalanceLine {
+  if change > 0 { return BalanceLine { label: "To pay", amount: change } }
+  if change < 0 { return BalanceLine { label: "To refund", amount: -change } }
+  BalanceLine { label: "Nothing more to pay", amount: none }
+}
+
+fn BalanceLine.as_text(self) -> Text {
+  if @amount is some(amount) { "{@label}: {dollars(amount)}" } else { @label }
 }
 
 pub fn terms(rights: Rights, total: Int) -> List<Text> {
@@ -81,13 +101,15 @@ fn exclusivity_term(rights: Rights) -> Text {
 }
 
 // The whole quote, to paste into an email.
-pub fn as_text(rights: Rights, price: Price) -> Text {
+pub fn as_text(rights: Rights, price: Price, original: License?) -> Text {
   items = lines(rights, price).map(line => "{line.label} ({line.rate}): {line.figure()}")
+  sums = ["Total: {dollars(price.total)}"] + balance(price).map(line => line.as_text())
+  title = original.map(it => "Amendment to the license held by {it.client}") else "License quote"
   """
-    License quote for “{picture_title}”
+    {title} for “{picture_title}”
 
     {items.join("\n")}
-    Total: {dollars(price.total)}
+    {sums.join("\n")}
 
     {terms(rights, price.total).join("\n")}
     """

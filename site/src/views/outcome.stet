@@ -53,7 +53,11 @@ view Quote(request: Rights, price: Price) {
   <h3 class="kicker">"The terms"</h3>
   <Terms rights={request} total={price.total}/>
   <div class="actions">
-    <CopyButton label="Copy the quote" text={quote.as_text(request, price)} disabled={@is_invalid}/>
+    <CopyButton
+      label="Copy the quote"
+      text={quote.as_text(request, price, form.draft.original)}
+      disabled={@is_invalid}
+    />
   </div>
   <GrantForm/>
 }
