@@ -9,9 +9,10 @@ import ./views/outcome { Outcome }
 import ./views/questionnaire { Questionnaire }
 import ./views/warnings { StorageWarning }
 
-// A refusal keeps her answers. Outside the questionnaire, the page can only move their dates, or
-// clear them once a license has been granted.
+// A refusal keeps her answers. Outside the questionnaire, the page can only move their dates,
+// begin an amendment, or clear them once a license has been granted or amended.
 claim before form.finish() { book.grant returned :granted }
+claim before form.finish_amendment() { book.replace returned :replaced }
 
 // Licenses that can't be read are never saved over, unless she agrees to give them up.
 claim before book.save(_) { book.read_now returned some(_) }
@@ -34,6 +35,8 @@ claim never uses Storage.set except [
   form.set_client,
   form.set_agreed_fee,
   form.finish,
+  form.amend,
+  form.finish_amendment,
   book.save,
   book.save_samples,
   book.start_new_list,

@@ -146,8 +146,12 @@ pub fn Answers.set_period(edit self, period: Period) {
 pub fn answers_for(rights: Rights) -> Answers {
   claim if rights.period.first >= start_of_year_1000 { result.request() == rights }
 
-  var answers =
-    Answers { use: rights.use(), regions: rights.territory, is_exclusive: rights.is_exclusive }
+  var answers = Answers {
+    use: rights.use(),
+    regions: rights.territory,
+    is_exclusive: rights.is_exclusive,
+  }
+
   answers.set_period(rights.period)
   match rights.usage {
     :editorial(print_run) => answers.print_run = print_run

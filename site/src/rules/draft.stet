@@ -30,6 +30,8 @@ pub fn Draft.with_answers(self, answers: Answers) -> Draft {
   if answers == @answers { self } else { Draft { ..self, answers, agreed_fee: "" } }
 }
 
+pub fn Draft.amended_id(self) -> Str? { @original?.id }
+
 pub fn Draft.entry(self) -> Entry { read_entry(@agreed_fee) }
 
 pub fn Draft.price(self, rates: Fee) -> Price { price_for(rates, @entry(), @original) }

@@ -2,12 +2,13 @@
 import json
 import page
 import storage
-import ../rules/ledger { Ledger, License }
+import ../rules/ledger { Conflict, Ledger, License }
 import ../rules/samples { sample_ledger }
 import ./today
 
 pub type Grant = granted | taken | unreadable | unsaved
 pub type Removal = removed | missing | unreadable | unsaved
+pub type Replacement = replaced | refused(Conflict) | unreadable | unsaved
 
 const ledger_key = "ledger"
 
@@ -76,6 +77,13 @@ pub fn remove(id: Text) -> Removal {
   var next = read_now() else return :unreadable
   if not next.remove(id) { return :missing }
   if save(next) { :removed } else { :unsaved }
+}
+
+// Saves an amendment, or undoes one.
+pub fn replace(original: License, amended: License) -> Replacement {
+  var next = read_now() else return :unreadable
+  if next.replace(original, amended) is some(conflict) { return :refused(conflict) }
+  if save(next) { :replaced } else { :unsaved }
 }
 
 // Gives up on licenses that can't be read, and returns false if that can't be saved. Another tab

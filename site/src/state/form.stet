@@ -2,7 +2,8 @@
 import storage
 import time { Date }
 import ../rules/answers { Answers, Question }
-import ../rules/draft { Draft }
+import ../rules/draft { Draft, amendment_to }
+import ../rules/ledger { License }
 import ../rules/period { Period }
 import ../rules/rights { Placement, PrintRun, Region, Use }
 
@@ -10,12 +11,24 @@ live saved_answers = storage.slot("answers", Answers {}, area: :session)
 live saved_client = storage.slot<Text>("client", "", area: :session)
 live saved_fee = storage.slot<Text>("agreed_fee", "", area: :session)
 
-pub live draft =
-  Draft { answers: @saved_answers.value, client: @saved_client.value, agreed_fee: @saved_fee.value }
+// While there's an amendment, the slots above aren't touched, which is how they're set aside.
+live amendment = storage.slot<Draft?>("amendment", none, area: :session)
+
+pub live draft = @amendment.value else Draft {
+  answers: @saved_answers.value,
+  client: @saved_client.value,
+  agreed_fee: @saved_fee.value,
+}
+
 pub live answers = @draft.answers
 pub var open: Question? = @answers.next_question()
 
-fn keep(next: Draft) {
+fn keep(take next: Draft) {
+  if next.original is not none {
+    @amendment.set(next)
+    return
+  }
+
   @saved_fee.set(next.agreed_fee)
   @saved_answers.set(next.answers)
   @saved_client.set(next.client)
@@ -49,6 +62,22 @@ pub fn start_over() {
 
 // Clears a request that has become a license. It has its own name so that app.stet can say when.
 pub fn finish() { start_over() }
+
+// This drops an unfinished amendment, unless it's to the same license on the same terms.
+pub fn amend(license: License) {
+  if @draft.original != license { @amendment.set(amendment_to(license)) }
+  @open = @answers.next_question()
+  Window.focus("request")
+  Window.scroll_to("request")
+}
+
+pub fn cancel_amendment() {
+  @amendment.set(none)
+  advance()
+}
+
+// Like `finish`, this has its own name so that app.stet can say when.
+pub fn finish_amendment() { cancel_amendment() }
 
 pub fn choose_use(use: Use) {
   change(it => it.use = use)

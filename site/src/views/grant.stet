@@ -4,12 +4,13 @@ import widgets/toasts
 import ../rules/ledger { License }
 import ../state/book
 import ../state/form
+import ./amendment
 import ./warnings { say_unreadable, say_unsaved }
 
 pub view GrantForm() {
   live is_ready = form.draft.license("") is not none
 
-  <form on.submit={if form.draft.license(page.uuid()) is some(license) { record(license) }}>
+  <form on.submit={submit()}>
     <h3 class="kicker">"If they accept"</h3>
     <input
       aria-label="Client's name"
@@ -17,8 +18,18 @@ pub view GrantForm() {
       value={form.draft.client}
       on.input={form.set_client(value)}
     />
-    <button class="primary" disabled={not @is_ready}>"Record as granted"</button>
+    <button class="primary" disabled={not @is_ready}>
+      if form.draft.amended_id() is none { "Record as granted" } else { "Save the amendment" }
+    </button>
   </form>
+}
+
+fn submit() {
+  license = form.draft.license(page.uuid()) else return
+  match form.draft.original {
+    some(original) => amendment.save(original, license)
+    none => record(license)
+  }
 }
 
 fn record(license: License) {

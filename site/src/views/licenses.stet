@@ -1,4 +1,4 @@
-// The table of granted licenses, where she can reread one's terms or remove it.
+// The table of granted licenses, where she can reread one's terms, amend it or remove it.
 import fields
 import extra/data_table
 import widgets/dialog
@@ -7,6 +7,7 @@ import ../rules/ledger { Ledger, License }
 import ../rules/quote
 import ../rules/wording
 import ../state/book
+import ../state/form
 import ./terms { CopyButton, Terms }
 import ./warnings { say_unreadable, say_unsaved }
 
@@ -66,7 +67,7 @@ pub view Licenses(ledger: Ledger) {
   <section id="licenses" tabindex="-1" aria-label="Your licenses">
     <header class="section-head">
       <h2 class="kicker">"Your licenses"</h2>
-      <p class="hint wide-only">"Open one to read its terms, or to remove it."</p>
+      <p class="hint wide-only">"Open one to read its terms, or to amend or remove it."</p>
     </header>
     <data_table.Table
       table={@table}
@@ -101,6 +102,14 @@ view LicenseDialog(license: License, on.close) {
           label="Copy the terms"
           text={quote.terms(license.rights, license.fee).join("\n")}
         />
+        <button
+          on.click={
+            form.amend(license)
+            on.close()
+          }
+        >
+          "Amend"
+        </button>
         <button
           class="ghost end"
           on.click={

@@ -17,7 +17,7 @@ pub view Outcome() {
 
   <section id="outcome" tabindex="-1" aria-labelledby="verdict">
     if book.ledger is some(ledger) {
-      match decide(ledger, request, today.date.day_number()) {
+      match decide(ledger, request, today.date.day_number(), amended_id: form.draft.amended_id()) {
         :quoted(fee) => <Quote request={request} price={form.draft.price(fee)}/>
         :refused(refusal) => <Refused request={request} refusal={refusal}/>
       }
@@ -47,6 +47,14 @@ view Quote(request: Rights, price: Price) {
       </div>
     }
     <div class="total"><dt>"Fee"</dt><dd class="figure">{dollars(price.total)}</dd></div>
+    for line in quote.balance(price) {
+      <div class="fee-line balance">
+        <dt>{line.label}</dt>
+        <dd>
+          if line.amount is some(amount) { "{dollars(amount)}" }
+        </dd>
+      </div>
+    }
   </dl>
   <p class="hint">"Each percentage is of all the lines above it."</p>
   <AgreedFeeField is_invalid={@is_invalid}/>

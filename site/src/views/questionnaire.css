@@ -1,3 +1,6 @@
+section { scroll-margin-top: 1rem }
+.amending { margin-bottom: 0.6rem; padding: 0.5rem 0.75rem; border-inline-start: 2px solid var(--red); background: var(--wash) }
+
 ol { margin: 0; padding: 0; list-style: none; counter-reset: step }
 
 .step {

@@ -21,15 +21,21 @@ pub view Questionnaire() {
     form.set_last_day,
     form.set_period,
     form.start_over,
+    form.cancel_amendment,
   ]
 
-  <section aria-label="The request">
+  <section id="request" tabindex="-1" aria-label="The request">
     <header class="section-head">
       <h2 class="kicker">"The request"</h2>
-      if form.answers != Answers {} {
+      if form.draft.amended_id() is not none {
+        <button class="link" on.click={form.cancel_amendment()}>"Cancel the amendment"</button>
+      } else if form.answers != Answers {} {
         <button class="link" on.click={form.start_over()}>"Start over"</button>
       }
     </header>
+    if form.draft.original is some(original) {
+      <p class="prose amending">"Amending the license to " <strong>{original.client}</strong></p>
+    }
     <ol>
       for question in form.answers.questions() {
         <Step question={question}/>

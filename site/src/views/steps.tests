@@ -1,5 +1,5 @@
 // Steps that the page tests share. Their clock starts on March 1, 2027.
-import test_tabs { BrowserTab, css, open_blank_tab }
+import test_tabs { BrowserTab, css, open_blank_tab, open_tab }
 
 // Asks for billboards in the US & Canada, and stops with the dates question open.
 pub fn open_at_dates(zone: Str = "UTC") -> BrowserTab {
@@ -56,3 +56,20 @@ pub fn choose_exclusivity(tab: BrowserTab, exclusivity: Str) {
 pub fn sums_shown(tab: BrowserTab) -> List<Text> { tab.texts(css("#outcome dl > div"))[4..] }
 
 pub fn rows(tab: BrowserTab) -> List<Text> { tab.texts(css("tbody tr:has(.client)")) }
+
+pub fn amend(tab: BrowserTab, client: Str) {
+  tab.click(css(".client", text: client))
+  tab.click("Amend")
+}
+
+pub fn open_amending(client: Str) -> BrowserTab {
+  tab = open_tab("/")
+  amend(tab, client)
+  tab
+}
+
+pub fn end_on(tab: BrowserTab, last: Str) {
+  tab.click("Change dates")
+  tab.type("Last day", last)
+  tab.click("Continue")
+}

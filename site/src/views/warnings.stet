@@ -1,6 +1,7 @@
 // What she's told when her licenses can't be read or saved.
 import widgets/dialog
 import widgets/toasts
+import ../rules/ledger { Conflict }
 import ../state/book
 
 pub view StorageWarning() {
@@ -29,6 +30,12 @@ action ask_to_start_new_list() {
     is_destructive: true,
   )
   if is_sure and not book.start_new_list() { say_unsaved() }
+}
+
+pub table conflict_reason(conflict: Conflict) -> Str {
+  :missing => "the license has been removed"
+  :changed => "the license has changed"
+  :taken   => "another license now clashes with those terms"
 }
 
 pub fn say_unreadable() {

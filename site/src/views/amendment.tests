@@ -1,0 +1,112 @@
+import test_tabs { BrowserTab, css, open_tab }
+import ./steps {
+  amend, answers_shown, ask_for_a_year, choose_exclusivity, end_on, grant_to, open_amending, rows,
+  sums_shown, toggle_regions,
+}
+
+with test_tabs
+
+const save_label = "Save the amendment"
+
+fn entered(tab: BrowserTab) -> List<Text> {
+  answers_shown(tab) + [tab.value("Client's name"), tab.value("Agreed fee")]
+}
+
+test "a license can be lengthened at an agreed fee" {
+  tab = open_amending("Halden Outdoor")
+  var listed = rows(tab)
+  expect tab.texts(css(".amending")) == ["Amending the license to Halden Outdoor"]
+  expect not tab.is_visible("Start over")
+  expect entered(tab) == [
+    "Advertising", "Billboards and transit", "US & Canada", "Jan 1 – Aug 31, 2027", "Exclusive",
+    "Halden Outdoor", "",
+  ]
+
+  end_on(tab, "2027-12-31")
+  expect sums_shown(tab) == ["Fee $9,360", "Already agreed $9,360", "Nothing more to pay"]
+  tab.click("Copy the quote")
+  copied = tab.copied() else panic("nothing was copied")
+  expect copied.starts_with("Amendment to the license held by Halden Outdoor")
+  expect copied.contains("Total: $9,360\nAlready agreed: $9,360\nNothing more to pay\n")
+
+  tab.type("Agreed fee", "$11,000")
+  expect sums_shown(tab)
+    == ["Adjustment as agreed +$1,640", "Fee $11,000", "Already agreed $9,360", "To pay $1,640"]
+  expect rows(tab) == listed
+
+  tab.click(save_label)
+  listed[0] = "Halden Outdoor Advertising US & Canada Jan 1, 2027 Dec 31, 2027 Exclusive $11,000"
+  expect rows(tab) == listed and rows(open_tab("/")) == listed and answers_shown(tab).is_empty()
+}
+
+test "more rights leave something to pay, and fewer something to refund" {
+  tab = open_amending("Tidewater Bank")
+  choose_exclusivity(tab, "Exclusive")
+  expect sums_shown(tab) == ["Fee $5,184", "Already agreed $2,592", "To pay $2,592"]
+  choose_exclusivity(tab, "Non-exclusive")
+  toggle_regions(tab, ["Mainland Europe"])
+  expect sums_shown(tab) == ["Fee $2,160", "Already agreed $2,592", "To refund $432"]
+}
+
+test "a discount carries over, but never takes the fee below $0" {
+  tab = ask_for_a_year()
+  tab.type("Agreed fee", "4000")
+  grant_to(tab, "Pier Coffee")
+  amend(tab, "Pier Coffee")
+  tab.type("Client's name", "Harbor Tea")
+  expect sums_shown(tab) == [
+    "Adjustment carried over −$680",
+    "Fee $4,000",
+    "Already agreed $4,000",
+    "Nothing more to pay",
+  ]
+
+  choose_exclusivity(tab, "Exclusive")
+  expect sums_shown(tab)
+    == ["Adjustment carried over −$680", "Fee $8,680", "Already agreed $4,000", "To pay $4,680"]
+
+  choose_exclusivity(tab, "Non-exclusive")
+  for control in ["Change use", "Editorial", "Up to 10,000 copies"] { tab.click(control) }
+  end_on(tab, "2027-03-31")
+  expect tab.texts(css(".fee-line"))[0] == "Up to 10,000 copies base rate $180"
+  expect sums_shown(tab)
+    == ["Adjustment carried over −$180", "Fee $0", "Already agreed $4,000", "To refund $4,000"]
+  tab.click(save_label)
+  expect rows(tab).size == 7
+  expect rows(tab)[2]
+    == "Harbor Tea Editorial Latin America Mar 1, 2027 Mar 31, 2027 Non-exclusive $0"
+}
+
+test "her request is set aside through amendments and reloads, until she cancels or saves" {
+  tab = ask_for_a_year()
+  tab.type("Agreed fee", "4000")
+  tab.type("Client's name", "Pier Coffee")
+  (request, listed) = (entered(tab), rows(tab))
+
+  amend(tab, "Terra Magazine")
+  toggle_regions(tab, ["Asia-Pacific"])
+  tab.type("Agreed fee", "1,200")
+  tab.type("Client's name", "Terra Media")
+  (amendment, screen) = (entered(tab), tab.screen())
+  tab.reload()
+  expect entered(tab) == amendment and tab.screen() == screen
+  amend(tab, "Terra Magazine")
+  expect entered(tab) == amendment
+
+  amend(tab, "Aster Airlines")
+  expect entered(tab)[5..] == ["Aster Airlines", ""]
+  tab.click(each("Cancel the amendment", save_label))
+  expect entered(tab) == request and rows(tab) == listed and tab.is_visible("Start over")
+  tab.reload()
+  expect entered(tab) == request and sums_shown(tab) == ["Adjustment as agreed −$680", "Fee $4,000"]
+
+  amend(tab, "Terra Magazine")
+  expect answers_shown(tab)[2] == "Mainland Europe"
+}
+
+test "an amendment isn't saved without a name, or with an invalid fee" {
+  tab = open_amending("Halden Outdoor")
+  if each(true, false) { tab.type("Agreed fee", "12.50") } else { tab.type("Client's name", " ") }
+  tab.press_in("Client's name", "enter")
+  expect tab.is_disabled(save_label) and tab.stored(:unsent, "ledger") is none
+}
