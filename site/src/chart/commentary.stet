@@ -3,10 +3,11 @@ import ../rules/answers { Answers }
 import ../rules/ledger { Ledger }
 import ../rules/period { Day, Period }
 import ../rules/rights { Rights }
-import ../rules/wording { day_count, listed, territory_in_prose }
+import ../rules/wording { day_count, listed, short_date, territory_in_prose }
 
 // How a license stands toward the request. A period holds the days that the two share.
 pub type Standing =
+  | amended
   | other_use
   | other_territory(Period?)
   | other_dates
@@ -17,12 +18,13 @@ pub type Standing =
 // A note's leader line points at the start of `day`.
 pub data Note { day: Int, text: Text }
 
-pub fn standing(answers: Answers, held: Rights) -> Standing {
+pub fn standing(answers: Answers, held: Rights, is_amended: Bool = false) -> Standing {
   // The chart marks just the clashes that the refusal names.
   claim if answers.request() is some(request) {
-    (result is :clashes(_)) == request.clashes_with(held)
+    (result is :clashes(_)) == (not is_amended and request.clashes_with(held))
   }
 
+  if is_amended { return :amended }
   use = answers.use else return :undecided
   if use != held.use() { return :other_use }
   if answers.regions.is_empty() { return :undecided }
@@ -36,8 +38,9 @@ pub fn standing(answers: Answers, held: Rights) -> Standing {
 
 pub fn Standing.is_ruled_out(self) -> Bool { self is :other_use | :other_territory(_) }
 
-pub fn note_on(answers: Answers, held: Rights, today: Day) -> Note? {
-  match standing(answers, held) {
+pub fn Standing.note(self, answers: Answers, held: Rights, today: Day) -> Note? {
+  match self {
+    :amended => note_amid(held.period, "As it stands")
     :clashes(days) => {
       regions = territory_in_prose(held.territory.filter(it => answers.regions.has(it)))
       note_amid(days, "Clashes for {day_count(days)} in {regions}")
@@ -55,6 +58,14 @@ pub fn note_on(answers: Answers, held: Rights, today: Day) -> Note? {
 }
 
 fn note_amid(days: Period, text: Str) -> Note { Note { day: days.first + days.days() / 2, text } }
+
+// An offer that keeps the request's first day is of a last day.
+pub fn offer_caption(answers: Answers, offer: Period, today: Day) -> Text {
+  is_last_day = answers.period()?.first == offer.first
+  day = if is_last_day { offer.last } else { offer.first }
+  caption = "It would fit {if is_last_day { "through" } else { "from" }} {short_date(day)}"
+  if day < today { "{caption}, which is already past" } else { caption }
+}
 
 pub fn headline(answers: Answers, ledger: Ledger) -> Text {
   use = answers.use else return overview(ledger)

@@ -8,7 +8,7 @@ import ./commentary
 import ./marks { Annotation, Band, Bar, Caption }
 import ./scale { Scale }
 
-pub view Lane(ledger: Ledger, scale: Scale, use: Use) {
+pub view Lane(ledger: Ledger, scale: Scale, use: Use, amended: License?) {
   live licenses = ledger.licenses
     .filter(it => it.rights.use() == use and it.rights.period.overlaps(scale.shown))
     .sorted_by(it => it.rights.period.first)
@@ -23,15 +23,17 @@ pub view Lane(ledger: Ledger, scale: Scale, use: Use) {
       }
     </header>
     <ul>
-      for license in @licenses { <LicenseRow scale={scale} license={license}/> }
+      for license in @licenses {
+        <LicenseRow scale={scale} license={license} is_amended={amended == license}/>
+      }
     </ul>
   </div>
 }
 
-view LicenseRow(scale: Scale, license: License) {
+view LicenseRow(scale: Scale, license: License, is_amended: Bool) {
   held = license.rights
 
-  standing = commentary.standing(form.answers, held)
+  standing = commentary.standing(form.answers, held, is_amended: is_amended)
 
   <li
     class="license"
@@ -53,7 +55,7 @@ view LicenseRow(scale: Scale, license: License) {
       />
       if standing is :clashes(days) { <Band class="clash" scale={scale} period={days}/> }
     </div>
-    if commentary.note_on(form.answers, held, today.date.day_number()) is some(note) {
+    if standing.note(form.answers, held, today.date.day_number()) is some(note) {
       <Annotation scale={scale} note={note}/>
     }
   </li>

@@ -1,8 +1,9 @@
 // The request's own lane, with the free dates that are offered if it's refused.
 import ../rules/period { Period }
-import ../rules/wording { date_range, day_count, short_date }
+import ../rules/wording { date_range, day_count }
 import ../state/form
 import ../state/today
+import ./commentary { offer_caption }
 import ./drag
 import ./marks { Bar, Caption }
 import ./scale { Scale }
@@ -17,10 +18,7 @@ pub view RequestLane(scale: Scale, offers: [Period]) {
     for i, offer in offers key i {
       <div class="offer">
         <Caption scale={scale} period={offer}>
-          <em>
-            "It would fit from {short_date(offer.first)}"
-            if offer.first < today.date.day_number() { ", which is already past" }
-          </em>
+          <em>{offer_caption(form.answers, offer, today.date.day_number())}</em>
         </Caption>
         <div class="track"><Bar scale={scale} period={offer} is_exclusive={false}/></div>
       </div>

@@ -1,7 +1,9 @@
 import test_tabs { BrowserTab, css, open_tab }
 import ../rules/examples { dates, day }
 import ../rules/period { Period }
-import ../views/steps { ask_for_billboards, open_at_dates, toggle_regions }
+import ../views/steps {
+  amend, ask_for_billboards, end_on, grant_to, open_amending, open_at_dates, toggle_regions,
+}
 
 with test_tabs
 
@@ -103,4 +105,33 @@ test "a note that's far to the right is written leftward from its clash" {
   tab = ask_for_billboards("2028-05-01", "2028-05-30")
   (clash, note) = (tab.bounding_box(css(".band.clash")), tab.bounding_box(css(".note.leftward")))
   expect (note.x + note.width - (clash.x + clash.width / 2.0)).abs() < 1.0
+}
+
+test "the amended license is drawn as it stands, and never as a clash" {
+  tab = open_amending("Halden Outdoor")
+  expect tab.is_visible("Nothing stands in the way of these dates")
+  expect tab.count(css(".band.clash, .offer")) == 0
+
+  end_on(tab, "2028-03-31")
+  expect tab.texts(css(".headline, .offer .caption, .note")) == [
+    "The request runs into Aster Airlines",
+    "It would fit through Dec 31, 2027",
+    "It would fit from Jul 1, 2028",
+    "As it stands",
+    "Same days, but another territory",
+    "Clashes for 91 days in the US & Canada",
+  ]
+  expect drawn(tab, ".advertising .bar")[0] == dates("2027-01-01", "2027-08-31")
+  expect drawn(tab, ".band.clash") == [dates("2028-01-01", "2028-03-31")]
+  expect drawn(tab, ".offer .bar")[0] == dates("2027-01-01", "2027-12-31")
+}
+
+test "the amended license stays on the chart when the request moves far from it" {
+  tab = ask_for_billboards("2040-01-01", "2040-01-31")
+  grant_to(tab, "Pier Coffee")
+  amend(tab, "Pier Coffee")
+  tab.click("Change dates")
+  tab.type("First day", "2027-09-01")
+  tab.click("1 month")
+  expect tab.is_visible("As it stands")
 }

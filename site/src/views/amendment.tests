@@ -1,4 +1,4 @@
-import test_tabs { BrowserTab, css, open_tab }
+import test_tabs { BrowserTab, css, open_tab, wait }
 import ./steps {
   amend, answers_shown, ask_for_a_year, choose_exclusivity, end_on, grant_to, open_amending, rows,
   sums_shown, toggle_regions,
@@ -109,4 +109,37 @@ test "an amendment isn't saved without a name, or with an invalid fee" {
   if each(true, false) { tab.type("Agreed fee", "12.50") } else { tab.type("Client's name", " ") }
   tab.press_in("Client's name", "enter")
   expect tab.is_disabled(save_label) and tab.stored(:unsent, "ledger") is none
+}
+
+test "a refused amendment names only the other license, and offers the latest free last day" {
+  tab = open_amending("Halden Outdoor")
+  var expected = entered(tab)
+  end_on(tab, "2028-03-31")
+  expect tab.texts(css(".clash-reason, .free-start, .free-end, .past")) == [
+    "Aster Airlines holds exclusive advertising rights in the US & Canada"
+      + " for 91 days of this request (Jan 1 – Mar 31, 2028).",
+    "July 1, 2028",
+    "December 31, 2027",
+  ]
+
+  tab.click("Quote through that day")
+  expected[3] = "Jan 1 – Dec 31, 2027"
+  expect entered(tab) == expected and tab.is_visible("Clear to license")
+}
+
+test "no last day is offered if the first day is taken" {
+  tab = open_amending("Tidewater Bank")
+  toggle_regions(tab, ["US & Canada"])
+  expect tab.texts(css(".free-start, .free-end")) == ["July 1, 2028"]
+}
+
+test "an offered last day says when it's already past" {
+  open_tab("/").close()
+  is_past = each(false, true)
+  wait(24h * (if is_past { 306 } else { 305 }))
+  tab = open_amending("Halden Outdoor")
+  end_on(tab, "2028-03-31")
+  expect tab.texts(css(".free-end")) == ["December 31, 2027"]
+  expect tab.is_visible("That day is already past.") == is_past
+  expect tab.is_visible("It would fit through Dec 31, 2027, which is already past") == is_past
 }

@@ -118,6 +118,15 @@ view Refused(request: Rights, refusal: Refusal) {
       <button on.click={move_to(sooner)}>"Quote from the sooner day"</button>
     </div>
   }
+  if refusal.shorter is some(shorter) {
+    <h3 class="kicker">"Latest free last day"</h3>
+    <p class="figure free-end">{long_date(shorter.last)}</p>
+    <PastWarning day={shorter.last}/>
+    <p class="hint">"It would run for {day_count(shorter)}, from {long_date(shorter.first)}."</p>
+    <div class="actions">
+      <button on.click={move_to(shorter)}>"Quote through that day"</button>
+    </div>
+  }
 }
 
 view PastWarning(day: Day) {
