@@ -92,6 +92,12 @@ pub fn Ledger.position_of(self, id: Str) -> Int? {
 
 pub fn Ledger.find(self, id: Str) -> License? { @licenses[try @position_of(id)] }
 
+// What has become of a license, or none if it stands as it did.
+pub fn Ledger.change_to(self, license: License) -> Conflict? {
+  held = @find(license.id) else return :missing
+  if held == license { none } else { :changed }
+}
+
 // The licenses that a request is checked against, which are all but one that it amends.
 pub fn Ledger.apart_from(self, amended_id: Str?) -> Ledger {
   var others = self

@@ -1,7 +1,7 @@
 import test_tabs { BrowserTab, css, open_tab, wait }
 import ./steps {
-  amend, answers_shown, ask_for_a_year, choose_exclusivity, end_on, grant_to, open_amending, rows,
-  sums_shown, toggle_regions,
+  amend, answers_shown, ask_for_a_year, ask_for_billboards, choose_exclusivity, end_on, grant_to,
+  open_amending, remove_license, rows, sums_shown, toggle_regions,
 }
 
 with test_tabs
@@ -142,4 +142,75 @@ test "an offered last day says when it's already past" {
   expect tab.texts(css(".free-end")) == ["December 31, 2027"]
   expect tab.is_visible("That day is already past.") == is_past
   expect tab.is_visible("It would fit through Dec 31, 2027, which is already past") == is_past
+}
+
+type Obstacle = changed | removed | clash | damage | full_storage
+
+// Another tab, or the browser, gets in the way of Halden's holding the US & Canada on `day`.
+fn raise(obstacle: Obstacle, tab: BrowserTab, day: Str) {
+  match obstacle {
+    :changed => {
+      other = open_amending("Halden Outdoor")
+      other.type("Agreed fee", "1")
+      other.click(save_label)
+    }
+    :removed => remove_license(open_tab("/"), "Halden Outdoor")
+    :clash => grant_to(ask_for_billboards(day, day), "Halden Outdoor")
+    :damage => tab.store(:unsent, "ledger", "damaged")
+    :full_storage => tab.set_storage_full(true)
+  }
+}
+
+table reason_given(obstacle: Obstacle) -> Str {
+  :changed      => "the license has changed"
+  :removed      => "the license has been removed"
+  :clash        => "another license now clashes with those terms"
+  :damage       => "your saved licenses couldn't be read"
+  :full_storage => "this browser couldn't save your licenses"
+}
+
+test "a license that another tab has changed or removed can't be saved over, or brought back" {
+  (first, second) = (open_amending("Tidewater Bank"), open_amending("Tidewater Bank"))
+  toggle_regions(second, ["Mainland Europe"])
+  answers = entered(second)
+  if each(true, false) {
+    choose_exclusivity(first, "Exclusive")
+    first.click(save_label)
+    expect second.has_text(css(".alert"), "can't be saved, since the license has changed.")
+  } else {
+    remove_license(first, "Tidewater Bank")
+    expect second.has_text(css(".alert"), "can't be saved, since the license has been removed.")
+  }
+
+  listed = rows(first)
+  if each(false, true) { second.reload() }
+  expect second.is_disabled(save_label) and second.is_disabled("Copy the quote")
+  second.press_in("Client's name", "enter")
+  expect entered(second) == answers and rows(open_tab("/")) == listed
+}
+
+test "whatever a tab hasn't heard of, its save changes nothing, says why and keeps her answers" {
+  tab = open_amending("Halden Outdoor")
+  remove_license(tab, "Terra Magazine")
+  end_on(tab, "2027-12-31")
+  tab.type("Agreed fee", "11000")
+  (answers, before) = (entered(tab), tab.stored(:unsent, "ledger"))
+
+  obstacle = Obstacle.all[each(0..5)]
+  raise(obstacle, tab, "2027-12-31")
+  after = tab.stored(:unsent, "ledger")
+  if after != before {
+    tab.store(:unsent, "ledger", before)
+    tab.store(:unsent, "ledger", after, is_heard: false)
+  }
+
+  tab.click(save_label)
+  expect tab.is_visible("Nothing was changed, since {reason_given(obstacle)}.")
+  expect tab.stored(:unsent, "ledger") == after
+
+  tab.set_storage_full(false)
+  tab.store(:unsent, "ledger", before)
+  expect entered(tab) == answers
+  tab.click(save_label)
+  expect rows(tab)[0].ends_with("Dec 31, 2027 Exclusive $11,000") and rows(tab).size == 5
 }

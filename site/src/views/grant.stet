@@ -5,10 +5,10 @@ import ../rules/ledger { License }
 import ../state/book
 import ../state/form
 import ./amendment
-import ./warnings { say_unreadable, say_unsaved }
+import ./warnings { change_to_original, say_unreadable, say_unsaved }
 
 pub view GrantForm() {
-  live is_ready = form.draft.license("") is not none
+  live is_ready = form.draft.license("") is not none and change_to_original() is none
 
   <form on.submit={submit()}>
     <h3 class="kicker">"If they accept"</h3>

@@ -11,6 +11,7 @@ import ../state/form
 import ../state/today
 import ./grant { GrantForm }
 import ./terms { CopyButton, Terms }
+import ./warnings { change_to_original }
 
 pub view Outcome() {
   request = form.answers.request() else return
@@ -64,7 +65,7 @@ view Quote(request: Rights, price: Price) {
     <CopyButton
       label="Copy the quote"
       text={quote.as_text(request, price, form.draft.original)}
-      disabled={@is_invalid}
+      disabled={@is_invalid or change_to_original() is not none}
     />
   </div>
   <GrantForm/>

@@ -1,8 +1,12 @@
-// What she's told when her licenses can't be read or saved.
+// What she's told when her licenses can't be read, saved or amended.
 import widgets/dialog
 import widgets/toasts
 import ../rules/ledger { Conflict }
 import ../state/book
+import ../state/form
+
+// What has become of the license that she's amending, if it no longer stands as it did.
+pub fn change_to_original() -> Conflict? { (try book.ledger).change_to(try form.draft.original) }
 
 pub view StorageWarning() {
   if book.ledger is none {
@@ -12,6 +16,11 @@ pub view StorageWarning() {
         <button class="small end" on.click={ask_to_start_new_list()}>"Start a new list"</button>
       </div>
     </div>
+  } else if change_to_original() is some(conflict) {
+    <p class="alert danger" role="alert">
+      "This amendment can't be saved, since {conflict_reason(conflict)}. Your answers are kept."
+      if conflict == :changed { " To start from its new terms, open it and amend it again." }
+    </p>
   } else if book.has_save_failed {
     <p class="alert danger" role="alert">
       "This browser couldn't save your licenses, so they're as they were. "
