@@ -1,5 +1,5 @@
 import test_tabs { BrowserTab, TabStorageArea, css, open_blank_tab, open_tab, wait }
-import ../views/steps { answers_shown, ask_for_billboards, grant_to, remove_license }
+import ../views/steps { amend, answers_shown, ask_for_billboards, grant_to, remove_license }
 
 with test_tabs
 
@@ -251,6 +251,14 @@ test "every kind of change outlasts a crash" {
   count = clients(tab).size
   crash_after(tab, () => make(tab, change))
   expect clients(tab).size == count + (if change == :remove { -1 } else { 1 })
+}
+
+test "an amendment outlasts a crash" {
+  tab = open_tab("/")
+  amend(tab, "Terra Magazine")
+  tab.type("Client's name", "Terra Media")
+  crash_after(tab, () => tab.click("Save the amendment"))
+  expect clients(tab).has("Terra Media") and clients(tab).size == 6
 }
 
 test "what an earlier version saved still counts, and stays put until a change is saved" {

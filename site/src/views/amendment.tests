@@ -12,7 +12,7 @@ fn entered(tab: BrowserTab) -> List<Text> {
   answers_shown(tab) + [tab.value("Client's name"), tab.value("Agreed fee")]
 }
 
-test "a license can be lengthened at an agreed fee" {
+test "a license can be lengthened at an agreed fee, and that can be undone" {
   tab = open_amending("Halden Outdoor")
   var listed = rows(tab)
   expect tab.texts(css(".amending")) == ["Amending the license to Halden Outdoor"]
@@ -37,6 +37,10 @@ test "a license can be lengthened at an agreed fee" {
   tab.click(save_label)
   listed[0] = "Halden Outdoor Advertising US & Canada Jan 1, 2027 Dec 31, 2027 Exclusive $11,000"
   expect rows(tab) == listed and rows(open_tab("/")) == listed and answers_shown(tab).is_empty()
+
+  tab.click("Undo")
+  listed[0] = "Halden Outdoor Advertising US & Canada Jan 1, 2027 Aug 31, 2027 Exclusive $9,360"
+  expect rows(tab) == listed and rows(open_tab("/")) == listed
 }
 
 test "more rights leave something to pay, and fewer something to refund" {
@@ -148,14 +152,15 @@ type Obstacle = changed | removed | clash | damage | full_storage
 
 // Another tab, or the browser, gets in the way of Halden's holding the US & Canada on `day`.
 fn raise(obstacle: Obstacle, tab: BrowserTab, day: Str) {
+  halden = tab.texts(css(".client"))[0]
   match obstacle {
     :changed => {
-      other = open_amending("Halden Outdoor")
+      other = open_amending(halden)
       other.type("Agreed fee", "1")
       other.click(save_label)
     }
-    :removed => remove_license(open_tab("/"), "Halden Outdoor")
-    :clash => grant_to(ask_for_billboards(day, day), "Halden Outdoor")
+    :removed => remove_license(open_tab("/"), halden)
+    :clash => grant_to(ask_for_billboards(day, day), halden)
     :damage => tab.store(:unsent, "ledger", "damaged")
     :full_storage => tab.set_storage_full(true)
   }
@@ -213,4 +218,44 @@ test "whatever a tab hasn't heard of, its save changes nothing, says why and kee
   expect entered(tab) == answers
   tab.click(save_label)
   expect rows(tab)[0].ends_with("Dec 31, 2027 Exclusive $11,000") and rows(tab).size == 5
+}
+
+test "days that she gives up are free once she saves, and Undo can't take them from a new client" {
+  first = open_amending("Halden Outdoor")
+  end_on(first, "2027-06-30")
+  expect sums_shown(first) == ["Fee $7,800", "Already agreed $9,360", "To refund $1,560"]
+  second = ask_for_billboards("2027-07-01", "2027-07-31")
+  for control in ["Change placement", "Web and social media"] { second.click(control) }
+  expect second.texts(css(".clash-reason strong")) == ["Halden Outdoor"]
+
+  first.click(save_label)
+  expect sums_shown(second) == ["Fee $750"]
+  grant_to(second, "Pier Coffee")
+  first.click("Undo")
+  expect first.has_text(css("[data-kind=error]"), "can't be undone, since another license")
+  expect rows(first)[0].ends_with("Jun 30, 2027 Exclusive $7,800") and rows(first).size == 7
+}
+
+test "whatever stops an Undo, it says why, and restores the name, terms and fee once that's gone" {
+  tab = open_amending("Halden Outdoor")
+  listed = rows(tab)
+  end_on(tab, "2027-06-30")
+  tab.type("Client's name", "Halden Outdoor Group")
+  tab.click(save_label)
+  amended = tab.stored(:unsent, "ledger")
+
+  obstacle = Obstacle.all[each(0..5)]
+  raise(obstacle, tab, "2027-08-31")
+  obstructed = tab.stored(:unsent, "ledger")
+  tab.click("Undo")
+  wait(10m)
+  expect tab.is_visible(
+    "The amendment for Halden Outdoor Group can't be undone, since {reason_given(obstacle)}."
+  )
+  expect tab.stored(:unsent, "ledger") == obstructed
+
+  tab.set_storage_full(false)
+  tab.store(:unsent, "ledger", amended)
+  tab.click("Try again")
+  expect rows(tab) == listed and not tab.is_visible("Try again")
 }

@@ -9,7 +9,7 @@ import ../rules/wording
 import ../state/book
 import ../state/form
 import ./terms { CopyButton, Terms }
-import ./warnings { say_unreadable, say_unsaved }
+import ./warnings { offer_to_try_again, say_unreadable, say_unsaved }
 
 const rows_without_footer = 10
 
@@ -149,8 +149,6 @@ fn put_back(license: License) {
     }
 
     message = "{license.client} can't be put back, since {reason}."
-    if not await toasts.show_with_button(message, "Try again", kind: :error, duration: 0s) {
-      return
-    }
+    if not await offer_to_try_again(message) { return }
   }
 }

@@ -54,3 +54,8 @@ pub fn say_unreadable() {
 pub fn say_unsaved() {
   toasts.show("Nothing was changed, since this browser couldn't save your licenses.", kind: :error)
 }
+
+// Waits until she asks to try again, or returns false if she dismisses the message.
+pub fn offer_to_try_again(message: Str) -> Bool {
+  await toasts.show_with_button(message, "Try again", kind: :error, duration: 0s)
+}
