@@ -6,8 +6,8 @@ import ../rules/ledger { Conflict, Ledger, License }
 import ../rules/samples { sample_ledger }
 import ./today
 
-pub type Grant = granted | taken | unreadable | unsaved
-pub type Removal = removed | missing | unreadable | unsaved
+pub type Grant = granted | taken | amended | unreadable | unsaved
+pub type Removal = removed(License) | missing | unreadable | unsaved
 pub type Replacement = replaced | refused(Conflict) | unreadable | unsaved
 
 const ledger_key = "ledger"
@@ -67,16 +67,19 @@ pub fn grant(license: License) -> Grant {
   }
 
   var next = read_now() else return :unreadable
+  if next.change_to(license) == :changed { return :amended }
   next.grant_once(license) catch _ { return :taken }
   if save(next) { :granted } else { :unsaved }
 }
 
+// Gives the license as it was saved, since another tab may have just amended it.
 pub fn remove(id: Text) -> Removal {
-  claim if result == :removed { save returned true }
+  claim if result is :removed(_) { save returned true }
 
   var next = read_now() else return :unreadable
-  if not next.remove(id) { return :missing }
-  if save(next) { :removed } else { :unsaved }
+  license = next.find(id) else return :missing
+  _ = next.remove(id)
+  if save(next) { :removed(license) } else { :unsaved }
 }
 
 // Saves an amendment, or undoes one.

@@ -40,6 +40,7 @@ fn record(license: License) {
     }
     :taken =>
       toasts.show("Another tab has just granted rights that clash with these.", kind: :error)
+    :amended => panic("a new license has an id of its own")
     :unreadable => say_unreadable()
     :unsaved => say_unsaved()
   }

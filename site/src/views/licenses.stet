@@ -113,7 +113,7 @@ view LicenseDialog(license: License, on.close) {
         <button
           class="ghost end"
           on.click={
-            remove(license)
+            remove(license.id)
             on.close()
           }
         >
@@ -124,11 +124,11 @@ view LicenseDialog(license: License, on.close) {
   </dialog.Dialog>
 }
 
-action remove(license: License) {
+action remove(id: Text) {
   overlap if running
 
-  match book.remove(license.id) {
-    :removed => if await toasts.show_with_button("Removed {license.client}.", "Undo") {
+  match book.remove(id) {
+    :removed(license) => if await toasts.show_with_button("Removed {license.client}.", "Undo") {
       await put_back(license)
     }
     :missing => {}
@@ -144,6 +144,7 @@ fn put_back(license: License) {
     reason = match book.grant(license) {
       :granted => return
       :taken => "a newer license clashes with it"
+      :amended => "it's listed already, on other terms"
       :unreadable => "your saved licenses couldn't be read"
       :unsaved => "this browser couldn't save your licenses"
     }

@@ -1,5 +1,5 @@
 import test_tabs { css, in_row, open_tab, wait }
-import ./steps { ask_for_billboards, grant_to, remove_license }
+import ./steps { ask_for_billboards, end_on, grant_to, open_amending, remove_license, rows }
 
 with test_tabs
 
@@ -137,4 +137,37 @@ test "a dialog stays open just until its license first leaves the list" {
     has_left = has_left or list != with_it
     expect (tab.count(css("dialog")) == 0) == has_left
   }
+}
+
+test "a removal's Undo doesn't list a license twice if it has come back and been amended" {
+  tab = open_tab("/")
+  remove_license(tab, "Larkspur Books")
+  tab.store(:local, "ledger", none)
+  tab.store(:unsent, "ledger", none)
+  other = open_amending("Larkspur Books")
+  end_on(other, "2028-03-31")
+  other.click("Save the amendment")
+
+  listed = rows(other)
+  tab.click("Undo")
+  expect rows(tab) == listed
+  expect tab.is_visible(
+    "Larkspur Books can't be put back, since it's listed already, on other terms."
+  )
+}
+
+test "a removal's Undo keeps an amendment that the tab hadn't heard of" {
+  tab = open_amending("Halden Outdoor")
+  remove_license(tab, "Terra Magazine")
+  before = tab.stored(:unsent, "ledger")
+  end_on(tab, "2027-12-31")
+  tab.click("Save the amendment")
+  (after, listed) = (tab.stored(:unsent, "ledger"), rows(tab))
+
+  other = open_tab("/")
+  other.store(:unsent, "ledger", before)
+  other.store(:unsent, "ledger", after, is_heard: false)
+  remove_license(other, "Halden Outdoor")
+  other.click("Undo")
+  expect rows(other) == listed
 }
