@@ -8,3 +8,8 @@ form {
 }
 
 h3 { grid-column: 1 / -1 }
+
+/* An amendment's button is longer, and would leave no room for the name. */
+@media (max-width: 26rem) {
+  .roomy { grid-template-columns: minmax(0, 1fr) }
+}

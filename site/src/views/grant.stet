@@ -10,7 +10,7 @@ import ./warnings { change_to_original, say_unreadable, say_unsaved }
 pub view GrantForm() {
   live is_ready = form.draft.license("") is not none and change_to_original() is none
 
-  <form on.submit={submit()}>
+  <form class.roomy={form.draft.original is not none} on.submit={submit()}>
     <h3 class="kicker">"If they accept"</h3>
     <input
       aria-label="Client's name"

@@ -11,6 +11,8 @@ dd { font-variant-numeric: lining-nums tabular-nums }
 .fee-line .hint { margin-inline-start: 0.25rem }
 .total { padding-top: 0.4rem; border-top: 1px solid var(--ink) }
 .total dt { font: 700 1.1rem var(--font-serif) }
+.total + .balance { margin-top: 0.4rem }
+.balance:last-child > * { font-weight: 700 }
 .figure { margin: 0; font: 700 2.1rem / 1.15 var(--font-serif); font-variant-numeric: lining-nums }
 
 .agreed { display: flex; align-items: center; justify-content: space-between; gap: 1rem; margin-top: 0.9rem }
