@@ -2,8 +2,8 @@
 // This checks what the proofs can't: that the views feed the rules and show their answers. So it
 // imports nothing from rules/.
 import random
-import test_tabs { BrowserTab, css, open_blank_tab, open_tab }
-import ./views/steps { answers_shown, grant_to, remove_license }
+import test_tabs { BrowserTab, css, open_blank_tab, open_tab, wait }
+import ./views/steps { amend, answers_shown, grant_to, remove_license, rows }
 
 with test_tabs
 
@@ -19,7 +19,7 @@ type Reach = both | west | east
 
 // Days are those of March 2027, and today is the 1st. They're few, so that requests often meet.
 type Start = Int where 1 <= it <= 5
-type Length = Int where 2 <= it <= 3
+type Length = Int where 1 <= it <= 3
 
 data Wish { purpose: Purpose, reach: Reach, length: Length, is_shared: Bool }
 data Request { wish: Wish, first: Int }
@@ -72,6 +72,15 @@ fn Request.free_start(self, granted: [Held], from: Int, until: Int) -> Int? {
 fn Request.later(self, granted: [Held]) -> Int? { @free_start(granted, @first, 32) }
 
 fn Request.sooner(self, granted: [Held]) -> Int? { @free_start(granted, 1, @first) }
+
+fn Request.free_last_day(self, granted: [Held]) -> Int? {
+  for length in reverse 1..@wish.length {
+    shorter = Request { ..self, wish: Wish { ..@wish, length } }
+    if shorter.rivals(granted).is_empty() { return shorter.last() }
+  }
+
+  none
+}
 
 // If the tab has a request already, this changes each answer, which may abandon a branch.
 fn answer(tab: BrowserTab, request: Request) {
@@ -171,18 +180,22 @@ fn play(rounds: [Round]) {
   }
 }
 
+fn any_wish(edit dice: random.Rng) -> Wish {
+  Wish {
+    purpose: Purpose.all[dice.below(3)],
+    reach: Reach.all[dice.below(3)],
+    length: 2 + dice.below(2),
+    is_shared: dice.below(2) == 0,
+  }
+}
+
 // A round takes about a second, so a few long sessions stand in for hundreds of generated ones.
 test "two tabs agree with a plain model" {
   set_time_limit(120s)
   var dice = random.new(each(1, 2, 3, 4))
   play(List.filled_by(10, _ => Round {
     is_in_second_tab: dice.below(2) == 0,
-    wish: Wish {
-      purpose: Purpose.all[dice.below(3)],
-      reach: Reach.all[dice.below(3)],
-      length: 2 + dice.below(2),
-      is_shared: dice.below(2) == 0,
-    },
+    wish: any_wish(edit dice),
     first: 1 + dice.below(5),
     reaction: Reaction.all[dice.below(4)],
   }))
@@ -198,4 +211,92 @@ test "they agree on each reaction to a refusal that comes after a change of bran
     Round { ..round, wish: Wish { ..wish, purpose: :newsletter } },
     Round { ..round, first: 5, reaction: Reaction.all[each(0..4)] },
   ])
+}
+
+// Amendments, from the words of README.md. Each client has one license, and `fees` are those
+// agreed.
+data Books { granted: List<Held> = [], fees: List<Int> = [] }
+
+type Ending = cancel | save | undo
+data Haggle { license: Int, request: Request, agreed: Int?, ending: Ending }
+
+fn money(amount: Int) -> Text { "${amount.with_commas()}" }
+
+fn expect_listed(tab: BrowserTab, books: Books) {
+  expect rows(tab).sorted() == List.filled_by(books.granted.size, i => {
+    (client, request) = (books.granted[i].client, books.granted[i].request)
+    "{client} {request.wish.purpose.use} {request.wish.regions().join(", ")}"
+      + " Mar {request.first}, 2027 Mar {request.last()}, 2027"
+      + " {request.wish.exclusivity()} {money(books.fees[i])}"
+  })
+}
+
+fn expect_priced(tab: BrowserTab, fee: Int, on_record: Int) {
+  figures = tab.texts(css(".fee-line:not(.balance) dd"))
+  expect fee == figures.sum(figure => {
+    figure.replace("$", "").replace(",", "").replace("−", "-").to_int() else panic("not a sum")
+  })
+
+  var due = "Nothing more to pay"
+  if fee > on_record { due = "To pay {money(fee - on_record)}" }
+  if fee < on_record { due = "To refund {money(on_record - fee)}" }
+  expect tab.texts(css(".total, .balance"))
+    == ["Fee {money(fee)}", "Already agreed {money(on_record)}", due]
+}
+
+fn haggle(tab: BrowserTab, round: Haggle, edit books: Books) {
+  (held, request) = (copy books.granted[round.license], round.request)
+  others = books.granted.filter(other => other != held)
+  amend(tab, held.client)
+  answer(tab, request)
+
+  rivals = request.rivals(others)
+  expect tab.texts(css(".clash-reason strong")) == rivals
+  expect tab.texts(css(".clashing strong")).sorted() == rivals
+  if not rivals.is_empty() {
+    expect tab.texts(css(".free-start")) == in_words(request.later(others))
+    expect tab.texts(css(".sooner strong")) == in_words(request.sooner(others))
+    expect tab.texts(css(".free-end")) == in_words(request.free_last_day(others))
+    return
+  }
+
+  on_record = books.fees[round.license]
+  fee = round.agreed else max(0, request.wish.fee() + on_record - held.request.wish.fee())
+  if round.agreed is some(agreed) { tab.type("Agreed fee", "{agreed}") }
+  expect_priced(tab, fee, on_record)
+
+  tab.click(if round.ending == :cancel { "Cancel the amendment" } else { "Save the amendment" })
+  if round.ending == :undo { tab.click("Undo") }
+  if round.ending == :save {
+    wait(15s)  // Its Undo goes, so that a later one is the only one.
+    books.granted[round.license].request = request
+    books.fees[round.license] = fee
+  }
+}
+
+test "amendments in two tabs agree with a plain model" {
+  set_time_limit(120s)
+  open_blank_tab().store(:local, "ledger", `{"licenses":[]}`)
+  tabs = [open_tab("/"), open_tab("/")]
+  var dice = random.new(each(1, 2, 3)), books = Books {}
+  wish = Wish { purpose: :billboard, reach: :both, length: 2, is_shared: false }
+  for first in [2, 5, 8] {
+    held = Held { client: "Client {first}", request: Request { wish, first } }
+    answer(tabs[0], held.request)
+    grant_to(tabs[0], held.client)
+    books.granted.push(held)
+    books.fees.push(wish.fee())
+  }
+
+  for _ in 0..14 {
+    round = Haggle {
+      license: dice.below(3),
+      request: Request { wish: any_wish(edit dice), first: 1 + dice.below(8) },
+      agreed: if dice.below(3) == 0 { dice.below(3) * 500 } else { none },
+      ending: if dice.below(2) == 0 { :save } else { Ending.all[dice.below(3)] },
+    }
+
+    haggle(tabs[dice.below(2)], round, edit books)
+    for tab in tabs { expect_listed(tab, books) }
+  }
 }
