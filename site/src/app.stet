@@ -19,11 +19,13 @@ claim before book.save(_) { book.read_now returned some(_) }
 claim before book.save_samples() { book.read_now returned some(_) }
 claim before book.start_new_list() { dialog.confirm returned true }
 
-// No change costs her more than one license.
+// No change costs her more than one license: of any two, at least one is kept.
 claim before book.save(list) {
   any book.read_now returned some(held) {
-    any removed: Text {
-      every license in held.licenses { license.id == removed or list.licenses.has(license) }
+    every one in held.licenses {
+      every other in held.licenses {
+        one.id == other.id or list.licenses.has(one) or list.licenses.has(other)
+      }
     }
   }
 }

@@ -5,6 +5,8 @@ import ./answers { Answers, answers_for }
 import ./fee { Fee, fee_for }
 import ./ledger { License }
 import ./price { Entry, Price, price_for, read_entry }
+import ./quote
+import ./rights { Region, Rights }
 
 // The client's name and the agreed fee are as she typed them. In an amendment, `original` is the
 // license as it stood when she began.
@@ -39,8 +41,34 @@ pub fn Draft.price(self, rates: Fee) -> Price { price_for(rates, @entry(), @orig
 // This is none while the request is unfinished, the name is blank or the agreed fee is invalid. An
 // amended license keeps its id.
 pub fn Draft.license(self, new_id: Str) -> License? {
+  claim (result is none)
+    == (@answers.request() is none or unicode.trim(@client).is_empty() or @entry() == :invalid)
+  claim if result is some(license) { license.rights == @answers.request() and license.fee >= 0 }
+  claim if result is some(license) and @entry() is :agreed(agreed) { license.fee == agreed }
+  claim if result is some(license) and @original is some(original) { license.id == original.id }
+
   rights = try @answers.request()
   client = unicode.trim(@client)
   if client.is_empty() or @entry() == :invalid { return none }
   License { id: @original?.id else new_id, client, rights, fee: @price(fee_for(rights)).total }
+}
+
+pub proof fn lines_add_up_to_the_saved_fee(draft: Draft, new_id: Str) {
+  claim if draft.license(new_id) is some(license) {
+    quote.lines(license.rights, draft.price(fee_for(license.rights))).sum(line => line.amount)
+      == license.fee
+  }
+}
+
+// A client who asks for nothing new keeps the fee that was agreed, in whichever order the regions
+// were ticked. Only storage that was edited by hand could hold a negative fee.
+pub proof fn same_terms_keep_the_fee(draft: Draft, original: License, amended: License, id: Str) {
+  require draft.original == original and draft.license(id) == amended
+  require draft.entry() == :blank and original.fee >= 0
+  require amended.rights == Rights { ..original.rights, territory: amended.rights.territory }
+  require every region: Region {
+    amended.rights.territory.has(region) == original.rights.territory.has(region)
+  }
+
+  claim amended.fee == original.fee
 }

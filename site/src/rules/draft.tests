@@ -1,5 +1,4 @@
 import ./examples { license, non_exclusive }
-import ./quote
 
 // The rates price a year of this at $1,350, and a month at $750.
 fn amendment_at(fee: Int) -> Draft {

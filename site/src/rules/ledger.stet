@@ -100,9 +100,30 @@ pub fn Ledger.change_to(self, license: License) -> Conflict? {
 
 // The licenses that a request is checked against, which are all but one that it amends.
 pub fn Ledger.apart_from(self, amended_id: Str?) -> Ledger {
+  claim if amended_id is some(id) and @position_of(id) is some(at) {
+    result.licenses == @licenses[..at] + @licenses[at + 1..]
+  } else {
+    result == self
+  }
+
   var others = self
   if amended_id is some(id) { _ = others.remove(id) }
   others
+}
+
+// Whether this is the earlier list with just one license replaced, in its place.
+pub spec fn Ledger.is_replacement(
+  self,
+  earlier: Ledger,
+  original: License,
+  amended: License,
+) -> Bool {
+  held = earlier.licenses
+  @licenses.size == held.size and any at in 0..held.size {
+    held[at] == original
+      and @licenses[at] == amended
+      and every i in 0..held.size { i == at or @licenses[i] == held[i] }
+  }
 }
 
 // Undo is the same step, the other way round. Returns none if the license was replaced.
@@ -116,13 +137,8 @@ pub fn Ledger.replace(edit self, original: License, amended: License) -> Conflic
     else => none
   }
 
-  // Just that license is replaced, in its place, or else nothing changes.
   claim if result is none {
-    @licenses.size == held.size and any at in 0..held.size {
-      held[at] == original
-        and @licenses[at] == amended
-        and every i in 0..held.size { i == at or @licenses[i] == held[i] }
-    }
+    @is_replacement(old self, original, amended)
   } else {
     identical(self, old self)
   }

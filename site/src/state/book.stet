@@ -84,6 +84,12 @@ pub fn remove(id: Text) -> Removal {
 
 // Saves an amendment, or undoes one.
 pub fn replace(original: License, amended: License) -> Replacement {
+  claim if result == :replaced {
+    any read_now returned some(held) {
+      any save(list) returned true { list.is_replacement(held, original, amended) }
+    }
+  }
+
   var next = read_now() else return :unreadable
   if next.replace(original, amended) is some(conflict) { return :refused(conflict) }
   if save(next) { :replaced } else { :unsaved }
