@@ -40,9 +40,23 @@ pub fn Period.starting(self, start: Int) -> Period? {
 
 // Whole calendar months, such as March 15 to April 14. A month from January 31 ends with February.
 pub fn months_from(start: Date, months: Int) -> Period? {
+  // This doesn't go by way of the next month, since December 9999 has none.
+  if start.day == 1 {
+    return between(start, (try start.plus_months(months - 1)).with_day(31))
+  }
+
   next = try start.plus_months(months)
   last = if next.day < start.day { next } else { try next.plus_days(-1) }
   between(start, last)
+}
+
+// The same length again from the next day, or none if that would run off the calendar. The length
+// is in months if both start on the same day of the month, and otherwise in days.
+pub fn Period.following(self) -> Period? {
+  first = try Day.of(@last + 1)
+  (old_start, start) = (Date.from_day_number(@first), Date.from_day_number(first))
+  if start.day != old_start.day { return @starting(first) }
+  months_from(start, old_start.months_until(start))
 }
 
 // Returns none if the dates are in the wrong order.
