@@ -3,12 +3,14 @@ import json
 import page
 import storage
 import ../rules/ledger { Conflict, Ledger, License }
+import ../rules/renewal { NotRenewed, add_renewal }
 import ../rules/samples { sample_ledger }
 import ./today
 
 pub type Grant = granted | taken | amended | unreadable | unsaved
 pub type Removal = removed(License) | missing | unreadable | unsaved
 pub type Replacement = replaced | refused(Conflict) | unreadable | unsaved
+pub type Renewal = renewed(License) | refused(NotRenewed) | unreadable | unsaved
 
 const ledger_key = "ledger"
 
@@ -93,6 +95,13 @@ pub fn replace(original: License, amended: License) -> Replacement {
   var next = read_now() else return :unreadable
   if next.replace(original, amended) is some(conflict) { return :refused(conflict) }
   if save(next) { :replaced } else { :unsaved }
+}
+
+// Renews the license as it's saved now, since another tab may have just amended it.
+pub fn renew(id: Text, new_id: Text) -> Renewal {
+  var next = read_now() else return :unreadable
+  added = add_renewal(edit next, id, new_id) catch reason { return :refused(reason) }
+  if save(next) { :renewed(added) } else { :unsaved }
 }
 
 // Gives up on licenses that can't be read, and returns false if that can't be saved. Another tab

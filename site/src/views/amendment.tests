@@ -1,16 +1,12 @@
 import test_tabs { BrowserTab, css, open_tab, wait }
 import ./steps {
-  amend, answers_shown, ask_for_a_year, ask_for_billboards, choose_exclusivity, end_on, grant_to,
-  open_amending, remove_license, rows, sums_shown, toggle_regions,
+  amend, answers_shown, ask_for_a_year, ask_for_billboards, choose_exclusivity, end_on, entered,
+  grant_to, open_amending, remove_license, rows, sums_shown, toggle_regions,
 }
 
 with test_tabs
 
 const save_label = "Save the amendment"
-
-fn entered(tab: BrowserTab) -> List<Text> {
-  answers_shown(tab) + [tab.value("Client's name"), tab.value("Agreed fee")]
-}
 
 test "a license can be lengthened at an agreed fee, and that can be undone" {
   tab = open_amending("Halden Outdoor")

@@ -1,4 +1,4 @@
-// The table of granted licenses, where she can reread one's terms, amend it or remove it.
+// The table of granted licenses, where she can reread one's terms, or amend, renew or remove it.
 import fields
 import extra/data_table
 import widgets/dialog
@@ -8,6 +8,7 @@ import ../rules/quote
 import ../rules/wording
 import ../state/book
 import ../state/form
+import ./renewal { renew }
 import ./terms { CopyButton, Terms }
 import ./warnings { offer_to_try_again, say_unreadable, say_unsaved }
 
@@ -67,7 +68,7 @@ pub view Licenses(ledger: Ledger) {
   <section id="licenses" tabindex="-1" aria-label="Your licenses">
     <header class="section-head">
       <h2 class="kicker">"Your licenses"</h2>
-      <p class="hint wide-only">"Open one to read its terms, or to amend or remove it."</p>
+      <p class="hint wide-only">"Open one to read its terms, or to amend, renew or remove it."</p>
     </header>
     <data_table.Table
       table={@table}
@@ -109,6 +110,14 @@ view LicenseDialog(license: License, on.close) {
           }
         >
           "Amend"
+        </button>
+        <button
+          on.click={
+            renew(license)
+            on.close()
+          }
+        >
+          "Renew"
         </button>
         <button
           class="ghost end"

@@ -30,6 +30,10 @@ pub fn toggle_regions(tab: BrowserTab, regions: [Str]) {
 
 pub fn answers_shown(tab: BrowserTab) -> List<Text> { tab.texts(css(".answer")) }
 
+pub fn entered(tab: BrowserTab) -> List<Text> {
+  answers_shown(tab) + [tab.value("Client's name"), tab.value("Agreed fee")]
+}
+
 pub fn grant_to(tab: BrowserTab, client: Str) {
   tab.type("Client's name", client)
   tab.click("Record as granted")

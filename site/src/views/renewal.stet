@@ -1,0 +1,35 @@
+// Renewing a license.
+import page
+import widgets/toasts
+import ../rules/ledger { License }
+import ../rules/renewal { NotRenewed }
+import ../rules/wording { date_range, dollars, listed }
+import ../state/book
+import ./warnings { conflict_reason, say_unreadable, say_unsaved }
+
+pub fn renew(license: License) {
+  match book.renew(license.id, page.uuid()) {
+    :renewed(added) => toasts.show(
+      "Renewed {added.client} for {date_range(added.rights.period)}, at {dollars(added.fee)}."
+    )
+    :refused(reason) => {
+      // Clashes take a while to read, so they stay until she dismisses them.
+      duration = if reason is :taken(_, _) { 0s } else { 10s }
+      toasts.show(explanation(license.client, reason), kind: :error, duration: duration)
+    }
+    :unreadable => say_unreadable()
+    :unsaved => say_unsaved()
+  }
+}
+
+fn explanation(client: Str, reason: NotRenewed) -> Text {
+  match reason {
+    :missing => "{client} can't be renewed, since {conflict_reason(:missing)}."
+    :too_late => "{client} can't be renewed, since the renewal would end after December 31, 9999."
+    :already_renewed(period) => "{client} is already renewed for {date_range(period)}."
+    :taken(period, clashes) => {
+      rivals = listed(clashes.map(it => "{it.client} ({date_range(it.rights.period)})"))
+      "{client} can't be renewed for {date_range(period)}, since that clashes with {rivals}."
+    }
+  }
+}

@@ -1,0 +1,170 @@
+import test_tabs { BrowserTab, css, in_row, open_tab, wait }
+import ./steps {
+  amend, ask_for_billboards, end_on, entered, grant_to, open_amending, remove_license, rows,
+  toggle_regions,
+}
+
+with test_tabs
+
+// A client's licenses are told apart by a date in their row.
+fn open_license(tab: BrowserTab, client: Str, date: Str) { tab.click(in_row(date, client)) }
+
+fn click_renew(tab: BrowserTab, client: Str, date: Str) {
+  open_license(tab, client, date)
+  tab.click("Renew")
+  expect tab.count(css("dialog")) == 0
+}
+
+fn renew_terra(tab: BrowserTab) { click_renew(tab, "Terra Magazine", "Jun 1, 2028") }
+
+test "one click adds the same again, in every tab" {
+  (tab, other) = (open_tab("/"), open_tab("/"))
+  samples = rows(tab)
+  renew_terra(tab)
+  expect tab.is_visible("Renewed Terra Magazine for Sep 1 – Nov 30, 2028, at $1,050.")
+  added = "Terra Magazine Editorial Mainland Europe Sep 1, 2028 Nov 30, 2028 Exclusive $1,050"
+  expect rows(tab) == samples + [added] and rows(other) == rows(tab)
+  open_license(other, "Terra Magazine", "Sep 1, 2028")
+  expect other.has_text(css("dialog"), "in a print run of up to 1 million copies")
+}
+
+test "a license is renewed only once, but its renewal can be renewed" {
+  tab = open_tab("/")
+  samples = rows(tab)
+  for _ in 0..2 { click_renew(tab, "Tidewater Bank", "Jun 1, 2027") }
+  expect tab.is_visible("Tidewater Bank is already renewed for Mar 1 – Nov 30, 2028.")
+  expect rows(tab).size == 7
+
+  click_renew(tab, "Tidewater Bank", "Mar 1, 2028")
+  if each(false, true) { tab.reload() }
+  held = "Tidewater Bank Advertising UK & Ireland, Mainland Europe"
+  expect rows(tab).size == 8
+  expect rows(tab).filter(row => not samples.has(row)) == [
+    "{held} Mar 1, 2028 Nov 30, 2028 Non-exclusive $2,592",
+    "{held} Dec 1, 2028 Aug 31, 2029 Non-exclusive $2,592",
+  ]
+}
+
+fn ask_at_an_agreed_fee() -> BrowserTab {
+  tab = ask_for_billboards("2027-03-15", "2028-03-14")
+  toggle_regions(tab, ["US & Canada", "Latin America"])
+  tab.type("Agreed fee", "$4,000")
+  tab.type("Client's name", "Pier Coffee")
+  tab
+}
+
+test "a renewal keeps the fee that was agreed" {
+  tab = ask_at_an_agreed_fee()
+  tab.click("Record as granted")
+  click_renew(tab, "Pier Coffee", "Mar 15, 2027")
+  expect rows(tab)
+    .has("Pier Coffee Advertising Latin America Mar 15, 2028 Mar 14, 2029 Non-exclusive $4,000")
+}
+
+fn renew_web_ads(first: Str, last: Str) -> BrowserTab {
+  tab = ask_for_billboards(first, last)
+  toggle_regions(tab, ["US & Canada", "Latin America"])
+  for control in ["Change placement", "Web and social media"] { tab.click(control) }
+  grant_to(tab, "Pier Coffee")
+  tab.click(css(".client", text: "Pier Coffee"))
+  tab.click("Renew")
+  tab
+}
+
+test "a renewal runs for as many days or months, in the past or to the calendar's last day" {
+  (first, last, renewed) = each(
+    ("2027-01-10", "2027-01-19", "Jan 20, 2027 Jan 29, 2027"),
+    ("2027-12-31", "2028-01-30", "Jan 31, 2028 Feb 29, 2028"),
+    ("9999-11-01", "9999-11-30", "Dec 1, 9999 Dec 31, 9999"),
+  )
+  expect rows(renew_web_ads(first, last))
+    .has("Pier Coffee Advertising Latin America {renewed} Non-exclusive $750")
+}
+
+test "a renewal that would end after the year 9999 isn't added" {
+  tab = renew_web_ads("9999-12-01", "9999-12-20")
+  expect tab.is_visible(
+    "Pier Coffee can't be renewed, since the renewal would end after December 31, 9999."
+  )
+  expect rows(tab).size == 7
+}
+
+test "renewing neither uses nor changes her request, or an unfinished amendment" {
+  tab = ask_at_an_agreed_fee()
+  request = entered(tab)
+  renew_terra(tab)
+  expect entered(tab) == request
+
+  amend(tab, "Aster Airlines")
+  toggle_regions(tab, ["Latin America"])
+  amendment = entered(tab)
+  click_renew(tab, "Aster Airlines", "Jan 1, 2028")
+  expect rows(tab).has(
+    "Aster Airlines Advertising US & Canada, Asia-Pacific Jul 1, 2028 Dec 31, 2028 Exclusive $2,700"
+  )
+  expect entered(tab) == amendment and not tab.is_disabled("Save the amendment")
+  tab.click("Cancel the amendment")
+  expect entered(tab) == request
+}
+
+test "a renewal that would clash isn't added, and each clash is named until she dismisses that" {
+  tab = ask_for_billboards("2027-09-01", "2027-09-30")
+  grant_to(tab, "Halden Outdoor")
+  before = rows(tab)
+  click_renew(tab, "Halden Outdoor", "Jan 1, 2027")
+  wait(10m)
+  expect rows(tab) == before
+  expect tab.is_visible(
+    "Halden Outdoor can't be renewed for Sep 1, 2027 – Apr 30, 2028, since that clashes with"
+      + " Aster Airlines (Jan 1 – Jun 30, 2028) and Halden Outdoor (Sep 1 – Sep 30, 2027)."
+  )
+}
+
+// Takes steps elsewhere, and leaves the tab showing the list as it was before them.
+fn unheard_by(tab: BrowserTab, take_steps: fn()) {
+  before = tab.stored(:unsent, "ledger")
+  take_steps()
+  after = tab.stored(:unsent, "ledger")
+  if after == before { return }
+  tab.store(:unsent, "ledger", before)
+  tab.store(:unsent, "ledger", after, is_heard: false)
+}
+
+test "a renewal follows the saved license, even if the tab hasn't heard that it was amended" {
+  tab = open_tab("/")
+  remove_license(tab, "Aster Airlines")
+  unheard_by(tab, () => {
+    other = open_amending("Terra Magazine")
+    end_on(other, "2028-06-30")
+    other.type("Agreed fee", "900")
+    other.type("Client's name", "Terra Media")
+    other.click("Save the amendment")
+  })
+
+  renew_terra(tab)
+  expect tab.is_visible("Renewed Terra Media for Jul 1 – Jul 31, 2028, at $900.")
+  expect tab.count(css(".client", text: "Terra Media")) == 2
+}
+
+table Obstacle | message: Str {
+  renewed      | "Terra Magazine is already renewed for Sep 1 – Nov 30, 2028."
+  removed      | "Terra Magazine can't be renewed, since the license has been removed."
+  damage       | "Nothing was changed, since your saved licenses couldn't be read."
+  full_storage | "Nothing was changed, since this browser couldn't save your licenses."
+}
+
+test "whatever a tab hasn't heard of that stops a renewal, it changes nothing and says why" {
+  (tab, other) = (open_tab("/"), open_tab("/"))
+  remove_license(tab, "Aster Airlines")
+  obstacle = Obstacle.all[each(0..4)]
+  unheard_by(tab, () => match obstacle {
+    :renewed => renew_terra(other)
+    :removed => remove_license(other, "Terra Magazine")
+    :damage => other.store(:unsent, "ledger", "damaged")
+    :full_storage => tab.set_storage_full(true)
+  })
+
+  saved = tab.stored(:unsent, "ledger")
+  renew_terra(tab)
+  expect tab.is_visible(obstacle.message) and tab.stored(:unsent, "ledger") == saved
+}
