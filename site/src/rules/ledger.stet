@@ -98,6 +98,13 @@ pub fn Ledger.change_to(self, license: License) -> Conflict? {
   if held == license { none } else { :changed }
 }
 
+// Takes a license back out, unless it has gone or changed. Returns none if it did.
+pub fn Ledger.withdraw(edit self, license: License) -> Conflict? {
+  conflict = @change_to(license)
+  if conflict is none { _ = @remove(license.id) }
+  conflict
+}
+
 // The licenses that a request is checked against, which are all but one that it amends.
 pub fn Ledger.apart_from(self, amended_id: Str?) -> Ledger {
   claim if amended_id is some(id) and @position_of(id) is some(at) {

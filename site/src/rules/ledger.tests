@@ -76,3 +76,14 @@ test "nothing is replaced if the license has gone or changed, or would clash wit
   expect ledger.replace(License { ..june, id: "gone" }, june) == :missing
   expect ledger.licenses == [june, august]
 }
+
+test "a license is withdrawn only as it stands" {
+  var ledger =
+    ledger_of([exclusive("2027-06-01", "2027-06-30"), exclusive("2027-07-01", "2027-07-31")])
+  (june, july) = (copy ledger.licenses[0], copy ledger.licenses[1])
+  expect ledger.withdraw(License { ..july, fee: 99 }) == :changed
+  expect ledger.licenses == [june, july]
+  expect ledger.withdraw(july) is none
+  expect ledger.withdraw(july) == :missing
+  expect ledger.licenses == [june]
+}

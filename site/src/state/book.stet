@@ -11,6 +11,7 @@ pub type Grant = granted | taken | amended | unreadable | unsaved
 pub type Removal = removed(License) | missing | unreadable | unsaved
 pub type Replacement = replaced | refused(Conflict) | unreadable | unsaved
 pub type Renewal = renewed(License) | refused(NotRenewed) | unreadable | unsaved
+pub type Withdrawal = withdrawn | refused(Conflict) | unreadable | unsaved
 
 const ledger_key = "ledger"
 
@@ -102,6 +103,13 @@ pub fn renew(id: Text, new_id: Text) -> Renewal {
   var next = read_now() else return :unreadable
   added = add_renewal(edit next, id, new_id) catch reason { return :refused(reason) }
   if save(next) { :renewed(added) } else { :unsaved }
+}
+
+// Undoes a renewal.
+pub fn withdraw(license: License) -> Withdrawal {
+  var next = read_now() else return :unreadable
+  if next.withdraw(license) is some(conflict) { return :refused(conflict) }
+  if save(next) { :withdrawn } else { :unsaved }
 }
 
 // Gives up on licenses that can't be read, and returns false if that can't be saved. Another tab

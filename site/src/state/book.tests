@@ -175,20 +175,24 @@ test "rights aren't sold twice because a save failed" {
     == ["Refused for these dates", "Pier Coffee"]
 }
 
-type Change = record | remove | undo
+type Change = record | remove | undo | renew
 
 fn make(tab: BrowserTab, change: Change) {
   match change {
     :record => grant_to(tab, "Pier Coffee")
     :remove => remove_license(tab, "Terra Magazine")
     :undo => tab.click("Undo")
+    :renew => {
+      tab.click(css(".client", text: "Terra Magazine"))
+      tab.click("Renew")
+    }
   }
 }
 
 fn clients(tab: BrowserTab) -> List<Text> { tab.texts(css(".client")).sorted() }
 
 test "every tab lists just what's saved, whichever change fails and whoever saves next" {
-  change = Change.all[each(0..3)]
+  change = Change.all[each(0..4)]
   tab = ask_for_billboards("2027-09-01", "2027-09-30")
   other = ask_for_billboards("2027-10-01", "2027-10-31")
   if change == :undo { remove_license(tab, "Terra Magazine") }
@@ -246,7 +250,7 @@ test "a license that's just been recorded outlasts a crash" {
 test "every kind of change outlasts a crash" {
   tab = ask_for_billboards("2027-09-01", "2027-09-30")
   if each(false, true) { remove_license(open_tab("/"), "Aster Airlines") }
-  change = Change.all[each(0..3)]
+  change = Change.all[each(0..4)]
   if change == :undo { remove_license(tab, "Terra Magazine") }
   count = clients(tab).size
   crash_after(tab, () => make(tab, change))

@@ -8,7 +8,7 @@ import ../rules/quote
 import ../rules/wording
 import ../state/book
 import ../state/form
-import ./renewal { renew }
+import ./renewal
 import ./terms { CopyButton, Terms }
 import ./warnings { offer_to_try_again, say_unreadable, say_unsaved }
 
@@ -113,7 +113,7 @@ view LicenseDialog(license: License, on.close) {
         </button>
         <button
           on.click={
-            renew(license)
+            renewal.renew(license)
             on.close()
           }
         >

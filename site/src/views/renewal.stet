@@ -1,17 +1,20 @@
-// Renewing a license.
+// Renewing a license, and undoing that.
 import page
 import widgets/toasts
 import ../rules/ledger { License }
 import ../rules/renewal { NotRenewed }
 import ../rules/wording { date_range, dollars, listed }
 import ../state/book
-import ./warnings { conflict_reason, say_unreadable, say_unsaved }
+import ./warnings { conflict_reason, offer_to_try_again, say_unreadable, say_unsaved }
 
-pub fn renew(license: License) {
+pub action renew(license: License) {
+  overlap if running
+
   match book.renew(license.id, page.uuid()) {
-    :renewed(added) => toasts.show(
-      "Renewed {added.client} for {date_range(added.rights.period)}, at {dollars(added.fee)}."
-    )
+    :renewed(added) => {
+      deal = "{added.client} for {date_range(added.rights.period)}, at {dollars(added.fee)}"
+      if await toasts.show_with_button("Renewed {deal}.", "Undo") { await undo(added) }
+    }
     :refused(reason) => {
       // Clashes take a while to read, so they stay until she dismisses them.
       duration = if reason is :taken(_, _) { 0s } else { 10s }
@@ -31,5 +34,19 @@ fn explanation(client: Str, reason: NotRenewed) -> Text {
       rivals = listed(clashes.map(it => "{it.client} ({date_range(it.rights.period)})"))
       "{client} can't be renewed for {date_range(period)}, since that clashes with {rivals}."
     }
+  }
+}
+
+fn undo(added: License) {
+  loop {
+    reason = match book.withdraw(added) {
+      :withdrawn => return
+      :refused(conflict) => conflict_reason(conflict)
+      :unreadable => "your saved licenses couldn't be read"
+      :unsaved => "this browser couldn't save your licenses"
+    }
+
+    message = "The renewal for {added.client} can't be undone, since {reason}."
+    if not await offer_to_try_again(message) { return }
   }
 }

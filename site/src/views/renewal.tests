@@ -17,7 +17,7 @@ fn click_renew(tab: BrowserTab, client: Str, date: Str) {
 
 fn renew_terra(tab: BrowserTab) { click_renew(tab, "Terra Magazine", "Jun 1, 2028") }
 
-test "one click adds the same again, in every tab" {
+test "one click adds the same again, in every tab, and Undo takes it out" {
   (tab, other) = (open_tab("/"), open_tab("/"))
   samples = rows(tab)
   renew_terra(tab)
@@ -26,6 +26,9 @@ test "one click adds the same again, in every tab" {
   expect rows(tab) == samples + [added] and rows(other) == rows(tab)
   open_license(other, "Terra Magazine", "Sep 1, 2028")
   expect other.has_text(css("dialog"), "in a print run of up to 1 million copies")
+
+  tab.click("Undo")
+  expect rows(tab) == samples and rows(other) == samples and rows(open_tab("/")) == samples
 }
 
 test "a license is renewed only once, but its renewal can be renewed" {
@@ -167,4 +170,78 @@ test "whatever a tab hasn't heard of that stops a renewal, it changes nothing an
   saved = tab.stored(:unsent, "ledger")
   renew_terra(tab)
   expect tab.is_visible(obstacle.message) and tab.stored(:unsent, "ledger") == saved
+}
+
+test "each Undo takes out its own renewal, and leaves a later one and her answers" {
+  tab = ask_at_an_agreed_fee()
+  (samples, request) = (rows(tab), entered(tab))
+  renew_terra(tab)
+  click_renew(open_tab("/"), "Terra Magazine", "Sep 1, 2028")
+  tab.click("Undo")
+  later = "Terra Magazine Editorial Mainland Europe Dec 1, 2028 Feb 28, 2029 Exclusive $1,050"
+  expect rows(tab) == samples + [later] and entered(tab) == request
+}
+
+fn amend_the_renewal(tab: BrowserTab) {
+  open_license(tab, "Terra Magazine", "Sep 1, 2028")
+  tab.click("Amend")
+  tab.type("Agreed fee", "$900")
+}
+
+test "Undo leaves a renewal that another tab has amended" {
+  (tab, other) = (open_tab("/"), open_tab("/"))
+  renew_terra(tab)
+  amend_the_renewal(other)
+  other.click("Save the amendment")
+  tab.click("Undo")
+  expect tab.has_text(css("[data-kind=error]"), "since the license has changed.")
+  expect rows(tab).size == 7 and rows(tab)[6].ends_with("Nov 30, 2028 Exclusive $900")
+}
+
+test "Undo keeps an unfinished amendment of the renewal, and says that it can't be saved" {
+  tab = open_tab("/")
+  renew_terra(tab)
+  amend_the_renewal(tab)
+  amendment = entered(tab)
+  tab.click("Undo")
+  expect rows(tab).size == 6 and entered(tab) == amendment
+  expect tab.has_text(css(".alert"), "can't be saved, since the license has been removed.")
+}
+
+table UndoObstacle | reason: Str {
+  amended          | "the license has changed"
+  removed          | "the license has been removed"
+  damage           | "your saved licenses couldn't be read"
+  full_storage     | "this browser couldn't save your licenses"
+}
+
+test "whatever stops an Undo, it changes nothing, says why, and works once that's gone" {
+  (tab, other) = (open_tab("/"), open_tab("/"))
+  samples = rows(tab)
+  renew_terra(tab)
+  renewed = tab.stored(:unsent, "ledger")
+
+  obstacle = UndoObstacle.all[each(0..4)]
+  unheard_by(tab, () => match obstacle {
+    :amended => {
+      amend_the_renewal(other)
+      other.click("Save the amendment")
+    }
+    :removed => {
+      open_license(other, "Terra Magazine", "Sep 1, 2028")
+      other.click("Remove")
+    }
+    :damage => other.store(:unsent, "ledger", "damaged")
+    :full_storage => tab.set_storage_full(true)
+  })
+
+  obstructed = tab.stored(:unsent, "ledger")
+  tab.click("Undo")
+  expect tab.is_visible("The renewal for Terra Magazine can't be undone, since {obstacle.reason}.")
+  expect tab.stored(:unsent, "ledger") == obstructed
+
+  tab.set_storage_full(false)
+  tab.store(:unsent, "ledger", renewed)
+  tab.click("Try again")
+  expect rows(tab) == samples and not tab.is_visible("Try again")
 }
