@@ -67,3 +67,6 @@ button.link {
   text-decoration: underline;
   text-underline-offset: 0.2em;
 }
+
+/* A long name, or a long list of clashes, would push a message's buttons off the screen. */
+.toast > :not(button) { max-height: 40dvh; overflow-y: auto; overflow-wrap: anywhere }

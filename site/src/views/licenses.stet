@@ -93,11 +93,15 @@ pub view Licenses(ledger: Ledger) {
 }
 
 view LicenseDialog(license: License, on.close) {
-  <dialog.Dialog aria-label="License to {license.client}" on.close={on.close()}>
+  <dialog.Dialog
+    class="license-dialog"
+    aria-label="License to {license.client}"
+    on.close={on.close()}
+  >
     <div class="stack">
       <h2 class="dialog-title">"License to {license.client}"</h2>
       <Terms rights={license.rights} total={license.fee}/>
-      <div class="row">
+      <div class="row dialog-actions">
         <button class="primary" on.click={on.close()}>"Close"</button>
         <CopyButton
           label="Copy the terms"

@@ -171,3 +171,16 @@ test "a removal's Undo keeps an amendment that the tab hadn't heard of" {
   other.click("Undo")
   expect rows(other) == listed
 }
+
+test "a dialog's buttons are on one line, or in pairs on a phone" {
+  set_time_limit(120s)
+  tab = open_tab("/")
+  tab.click(css(".client", text: "Terra Magazine"))
+  for width in [340, 560, 561, 1280] {
+    tab.resize(width, 700)
+    tops = tab.bounding_boxes(css(".dialog-actions button")).map(box => box.y)
+    on_its_line: List<Int> = if width > 560 { [5, 5, 5, 5, 5] } else { [2, 2, 2, 2, 1] }
+    expect tops.map(top => Int(tops.count(it => it == top))) == on_its_line
+    expect not tab.overflows_horizontally(css("dialog"))
+  }
+}

@@ -1,4 +1,6 @@
-import test_tabs { BrowserTab, css, in_row, open_tab, wait }
+import json
+import test_tabs { BrowserTab, css, in_row, open_blank_tab, open_tab, wait }
+import ../rules/examples { exclusive, ledger_of, non_exclusive }
 import ./steps {
   amend, ask_for_billboards, end_on, entered, grant_to, open_amending, remove_license, rows,
   toggle_regions,
@@ -121,6 +123,19 @@ test "a renewal that would clash isn't added, and each clash is named until she 
     "Halden Outdoor can't be renewed for Sep 1, 2027 – Apr 30, 2028, since that clashes with"
       + " Aster Airlines (Jan 1 – Jun 30, 2028) and Halden Outdoor (Sep 1 – Sep 30, 2027)."
   )
+}
+
+test "a message with a long name and many clashes fits on a phone" {
+  set_time_limit(120s)
+  name = "Pier".repeat(30)
+  var ledger = ledger_of(List.filled(40, non_exclusive("2027-07-01", "2027-07-31")))
+  ledger.grant(examples.license(name, exclusive("2027-06-01", "2027-06-30")))
+  open_blank_tab().store(:local, "ledger", json.encode(ledger))
+  tab = open_tab("/")
+  tab.resize(340, 700)
+  click_renew(tab, name, "Jun 1, 2027")
+  expect tab.has_text(css(".toast"), "and 39 (Jul 1 – Jul 31, 2027).")
+  expect tab.bounding_box(css(".toast")).y > 0.0 and not tab.overflows_horizontally(css(".toast"))
 }
 
 // Takes steps elsewhere, and leaves the tab showing the list as it was before them.
