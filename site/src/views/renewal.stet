@@ -15,11 +15,8 @@ pub action renew(license: License) {
       deal = "{added.client} for {date_range(added.rights.period)}, at {dollars(added.fee)}"
       if await toasts.show_with_button("Renewed {deal}.", "Undo") { await undo(added) }
     }
-    :refused(reason) => {
-      // Clashes take a while to read, so they stay until she dismisses them.
-      duration = if reason is :taken(_, _) { 0s } else { 10s }
-      toasts.show(explanation(license.client, reason), kind: :error, duration: duration)
-    }
+    :refused(reason) =>
+      toasts.show(explanation(license.client, reason), kind: :error, duration: 10s)
     :unreadable => say_unreadable()
     :unsaved => say_unsaved()
   }

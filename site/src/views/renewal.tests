@@ -112,17 +112,19 @@ test "renewing neither uses nor changes her request, or an unfinished amendment"
   expect entered(tab) == request
 }
 
-test "a renewal that would clash isn't added, and each clash is named until she dismisses that" {
+test "a renewal that would clash isn't added, and each clash is named" {
   tab = ask_for_billboards("2027-09-01", "2027-09-30")
   grant_to(tab, "Halden Outdoor")
   before = rows(tab)
   click_renew(tab, "Halden Outdoor", "Jan 1, 2027")
-  wait(10m)
+  wait(9s)
   expect rows(tab) == before
   expect tab.is_visible(
     "Halden Outdoor can't be renewed for Sep 1, 2027 – Apr 30, 2028, since that clashes with"
       + " Aster Airlines (Jan 1 – Jun 30, 2028) and Halden Outdoor (Sep 1 – Sep 30, 2027)."
   )
+  wait(2s)
+  expect tab.count(css(".toast")) == 0
 }
 
 test "a message with a long name and many clashes fits on a phone" {
