@@ -222,13 +222,15 @@ data Haggle { license: Int, request: Request, agreed: Int?, ending: Ending }
 
 fn money(amount: Int) -> Text { "${amount.with_commas()}" }
 
+fn Books.row(self, i: Int) -> Text {
+  (client, request) = (@granted[i].client, @granted[i].request)
+  "{client} {request.wish.purpose.use} {request.wish.regions().join(", ")}"
+    + " Mar {request.first}, 2027 Mar {request.last()}, 2027"
+    + " {request.wish.exclusivity()} {money(@fees[i])}"
+}
+
 fn expect_listed(tab: BrowserTab, books: Books) {
-  expect rows(tab).sorted() == List.filled_by(books.granted.size, i => {
-    (client, request) = (books.granted[i].client, books.granted[i].request)
-    "{client} {request.wish.purpose.use} {request.wish.regions().join(", ")}"
-      + " Mar {request.first}, 2027 Mar {request.last()}, 2027"
-      + " {request.wish.exclusivity()} {money(books.fees[i])}"
-  })
+  expect rows(tab).sorted() == List.filled_by(books.granted.size, i => books.row(i)).sorted()
 }
 
 fn expect_priced(tab: BrowserTab, fee: Int, on_record: Int) {
@@ -299,4 +301,62 @@ test "amendments in two tabs agree with a plain model" {
     haggle(tabs[dice.below(2)], round, edit books)
     for tab in tabs { expect_listed(tab, books) }
   }
+}
+
+// Renewals, from the words of README.md. No license here is a month long, so each renews by days.
+type Answer = renewed | undone | already_renewed | clashes
+
+fn renew(tab: BrowserTab, license: Int, is_undone: Bool, edit books: Books) -> Answer {
+  held = copy books.granted[license]
+  again = Held { ..held, request: Request { ..held.request, first: held.request.last() + 1 } }
+  position = rows(tab).find(books.row(license)) else panic("it isn't listed")
+  tab.click(css("tbody tr:nth-child({position + 1}) .client"))
+  tab.click("Renew")
+  [message] = tab.texts(css(".toast")) else panic("there should be one message")
+
+  if books.granted.has(again) {
+    expect message.contains("is already renewed")
+    return :already_renewed
+  }
+
+  rivals = again.request.rivals(books.granted)
+  if not rivals.is_empty() {
+    (_, some(named)) = message.cut_text("clashes with") else panic("no clash is named")
+    expect rivals.all(rival => named.contains(rival))
+    return :clashes
+  }
+
+  if is_undone {
+    tab.click("Undo")
+    return :undone
+  }
+
+  books.granted.push(again)
+  books.fees.push(books.fees[license])
+  :renewed
+}
+
+test "renewals in two tabs agree with a plain model" {
+  set_time_limit(120s)
+  open_blank_tab().store(:local, "ledger", `{"licenses":[]}`)
+  tabs = [open_tab("/"), open_tab("/")]
+  var dice = random.new(each(1, 2)), books = Books {}, answers = Set<Answer>()
+  for first in [1, 4, 9] {
+    wish = Wish { purpose: :billboard, reach: :both, length: 2, is_shared: first == 4 }
+    held = Held { client: "Client {first}", request: Request { wish, first } }
+    answer(tabs[0], held.request)
+    tabs[0].type("Agreed fee", "{first * 100}")
+    grant_to(tabs[0], held.client)
+    books.granted.push(held)
+    books.fees.push(first * 100)
+  }
+
+  for _ in 0..20 {
+    wait(15s)  // Earlier messages go.
+    license = dice.below(books.granted.size)
+    _ = answers.add(renew(tabs[dice.below(2)], license, dice.below(3) == 0, edit books))
+    for tab in tabs { expect_listed(tab, books) }
+  }
+
+  expect answers.size == Answer.all.size
 }
