@@ -98,8 +98,26 @@ pub fn Ledger.change_to(self, license: License) -> Conflict? {
   if held == license { none } else { :changed }
 }
 
+// Whether this is the earlier list with just that license taken out.
+pub spec fn Ledger.is_withdrawal(self, earlier: Ledger, license: License) -> Bool {
+  held = earlier.licenses
+  any at in 0..held.size {
+    held[at] == license and @licenses == held[..at] + held[at + 1..]
+  }
+}
+
 // Takes a license back out, unless it has gone or changed. Returns none if it did.
 pub fn Ledger.withdraw(edit self, license: License) -> Conflict? {
+  spec held = old @licenses
+  claim result == match old @position_of(license.id) {
+    none => some(Conflict.missing)
+    some(at) if held[at] != license => some(Conflict.changed)
+    else => none
+  }
+
+  claim if result is none { @is_withdrawal(old self, license) } else { identical(self, old self) }
+  claim every other in held { other.id == license.id or @licenses.has(other) }
+
   conflict = @change_to(license)
   if conflict is none { _ = @remove(license.id) }
   conflict

@@ -38,8 +38,20 @@ pub fn Period.starting(self, start: Int) -> Period? {
   Period { first, last: try Day.of(first + @days() - 1) }
 }
 
+spec fn month_number(date: Date) -> Int { date.year * 12 + date.month }
+
 // Whole calendar months, such as March 15 to April 14. A month from January 31 ends with February.
 pub fn months_from(start: Date, months: Int) -> Period? {
+  spec last_month = month_number(start) + months - (if start.day == 1 { 1 } else { 0 })
+  spec day_before = if start.day == 1 { 31 } else { start.day - 1 }
+  claim if months >= 1 { (result is none) == (last_month > 9999 * 12 + 12) }
+  claim if result is some(period) {
+    end = Date.from_day_number(period.last)
+    period.first == start.day_number()
+      and month_number(end) == last_month
+      and end.day == min(day_before, time.days_in_month(end.year, end.month))
+  }
+
   // This doesn't go by way of the next month, since December 9999 has none.
   if start.day == 1 {
     return between(start, (try start.plus_months(months - 1)).with_day(31))
@@ -53,6 +65,19 @@ pub fn months_from(start: Date, months: Int) -> Period? {
 // The same length again from the next day, or none if that would run off the calendar. The length
 // is in months if both start on the same day of the month, and otherwise in days.
 pub fn Period.following(self) -> Period? {
+  claim if result is some(next) { next.first == @last + 1 }
+  claim if Day.of(@last + 1) is some(day) {
+    (earlier, later) = (Date.from_day_number(@first), Date.from_day_number(day))
+    months = month_number(later) - month_number(earlier)
+    if later.day == earlier.day {
+      months >= 1 and result == months_from(later, months)
+    } else if result is some(next) {
+      next.days() == @days()
+    } else {
+      @last + @days() > end_of_calendar
+    }
+  }
+
   first = try Day.of(@last + 1)
   (old_start, start) = (Date.from_day_number(@first), Date.from_day_number(first))
   if start.day != old_start.day { return @starting(first) }

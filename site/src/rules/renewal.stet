@@ -15,13 +15,56 @@ fn renewal_of(license: License, new_id: Str) -> License? {
 
 // She may have recorded it by hand, with other capitals, or the regions ticked in another order.
 fn is_same_deal(one: License, other: License) -> Bool {
+  claim result
+    == (unicode.name_key(one.client) == unicode.name_key(other.client)
+      and one.rights.usage == other.rights.usage
+      and one.rights.period == other.rights.period
+      and one.rights.is_exclusive == other.rights.is_exclusive
+      and every region: Region {
+        one.rights.territory.has(region) == other.rights.territory.has(region)
+      })
+
   one.rights == Rights { ..other.rights, territory: one.rights.territory }
     and Region.all.all(it => one.rights.territory.has(it) == other.rights.territory.has(it))
     and unicode.name_key(one.client) == unicode.name_key(other.client)
 }
 
+// Whether one license starts the day after another ends, with the same client, fee and other terms.
+pub spec fn renews(renewal: License, license: License) -> Bool {
+  renewal.rights.period.first == license.rights.period.last + 1
+    and renewal.client == license.client
+    and renewal.fee == license.fee
+    and renewal.rights.usage == license.rights.usage
+    and renewal.rights.territory == license.rights.territory
+    and renewal.rights.is_exclusive == license.rights.is_exclusive
+}
+
 // Returns the license that it adds.
 pub fn add_renewal(edit ledger: Ledger, id: Str, new_id: Str) -> License {
+  spec held = old ledger.licenses
+  spec found = old ledger.find(id)
+  claim if fails { identical(ledger, old ledger) } else { ledger.licenses == held + [result] }
+  claim if succeeds {
+    found is some(renewed)
+      and renews(result, renewed)
+      and result.id == new_id
+      and result.rights.period == renewed.rights.period.following()
+  }
+
+  claim succeeds
+    == (found is some(renewed)
+      and renewal_of(renewed, new_id) is some(wanted)
+      and every other in held {
+        not is_same_deal(other, wanted) and not wanted.rights.clashes_with(other.rights)
+      })
+
+  // Nobody is billed twice for the same rights, however often she presses Renew.
+  claim if succeeds {
+    every other in held {
+      other.client != result.client or other.rights != result.rights
+    }
+  }
+
   license = ledger.find(id) else fail NotRenewed.missing
   renewal = renewal_of(license, new_id) else fail NotRenewed.too_late
   period = renewal.rights.period

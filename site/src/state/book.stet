@@ -3,7 +3,7 @@ import json
 import page
 import storage
 import ../rules/ledger { Conflict, Ledger, License }
-import ../rules/renewal { NotRenewed, add_renewal }
+import ../rules/renewal { NotRenewed, add_renewal, renews }
 import ../rules/samples { sample_ledger }
 import ./today
 
@@ -100,6 +100,14 @@ pub fn replace(original: License, amended: License) -> Replacement {
 
 // Renews the license as it's saved now, since another tab may have just amended it.
 pub fn renew(id: Text, new_id: Text) -> Renewal {
+  claim if result is :renewed(added) {
+    any read_now returned some(held) {
+      held.find(id) is some(license)
+        and renews(added, license)
+        and any save(list) returned true { list.licenses == held.licenses + [added] }
+    }
+  }
+
   var next = read_now() else return :unreadable
   added = add_renewal(edit next, id, new_id) catch reason { return :refused(reason) }
   if save(next) { :renewed(added) } else { :unsaved }
@@ -107,6 +115,12 @@ pub fn renew(id: Text, new_id: Text) -> Renewal {
 
 // Undoes a renewal.
 pub fn withdraw(license: License) -> Withdrawal {
+  claim if result == :withdrawn {
+    any read_now returned some(held) {
+      any save(list) returned true { list.is_withdrawal(held, license) }
+    }
+  }
+
   var next = read_now() else return :unreadable
   if next.withdraw(license) is some(conflict) { return :refused(conflict) }
   if save(next) { :withdrawn } else { :unsaved }

@@ -10,6 +10,9 @@ import ./warnings { conflict_reason, offer_to_try_again, say_unreadable, say_uns
 pub action renew(license: License) {
   overlap if running
 
+  // What she has entered changes only by being saved, and this saves nothing but her licenses.
+  claim never uses Storage.set except [book.save]
+
   match book.renew(license.id, page.uuid()) {
     :renewed(added) => {
       deal = "{added.client} for {date_range(added.rights.period)}, at {dollars(added.fee)}"
