@@ -16,7 +16,7 @@ fn renewal_of(license: License, new_id: Str) -> License? {
 // She may have recorded it by hand, with other capitals, or the regions ticked in another order.
 fn is_same_deal(one: License, other: License) -> Bool {
   claim result
-    == (unicode.name_key(one.client) == unicode.name_key(other.client)
+    == (unicode.fold_simple(one.client) == unicode.fold_simple(other.client)
       and one.rights.usage == other.rights.usage
       and one.rights.period == other.rights.period
       and one.rights.is_exclusive == other.rights.is_exclusive
@@ -26,7 +26,7 @@ fn is_same_deal(one: License, other: License) -> Bool {
 
   one.rights == Rights { ..other.rights, territory: one.rights.territory }
     and Region.all.all(it => one.rights.territory.has(it) == other.rights.territory.has(it))
-    and unicode.name_key(one.client) == unicode.name_key(other.client)
+    and unicode.fold_simple(one.client) == unicode.fold_simple(other.client)
 }
 
 // Whether one license starts the day after another ends, with the same client, fee and other terms.

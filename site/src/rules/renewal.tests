@@ -36,11 +36,11 @@ test "a renewal that would clash names each license in its way" {
 }
 
 test "it's already renewed at any fee, whatever the capitals or the order of the regions" {
-  june = license("Pier", exclusive("2027-06-01", "2027-06-30", territory: [:europe, :asia]))
-  july = license("PIER", exclusive("2027-07-01", "2027-07-31", territory: [:asia, :europe]))
+  june = license("Café", exclusive("2027-06-01", "2027-06-30", territory: [:europe, :asia]))
+  july = license("CAFÉ", exclusive("2027-07-01", "2027-07-31", territory: [:asia, :europe]))
   var ledger = Ledger()
   for next in [june, License { ..july, fee: 7 }] { ledger.grant(next) }
-  expect refusal(ledger, "Pier") == :already_renewed(july.rights.period)
+  expect refusal(ledger, "Café") == :already_renewed(july.rights.period)
 }
 
 test "a license that differs in its client, or in any one term, isn't the renewal" {
