@@ -9,6 +9,8 @@ pub type NotRenewed = missing | too_late | already_renewed(Period) | taken(Perio
 
 // This is none if it would run off the calendar.
 fn renewal_of(license: License, new_id: Str) -> License? {
+  claim (result is none) == (license.rights.period.following() is none)
+
   period = try license.rights.period.following()
   License { ..license, id: new_id, rights: Rights { ..license.rights, period } }
 }
@@ -58,7 +60,7 @@ pub fn add_renewal(edit ledger: Ledger, id: Str, new_id: Str) -> License {
         not is_same_deal(other, wanted) and not wanted.rights.clashes_with(other.rights)
       })
 
-  // Nobody is billed twice for the same rights, however often she presses Renew.
+  // Renew never bills a client for rights that they hold already, however often it's pressed.
   claim if succeeds {
     every other in held {
       other.client != result.client or other.rights != result.rights
