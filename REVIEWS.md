@@ -63,3 +63,56 @@ The race between tabs, Start over, and unreadable licenses are settled in README
 In a scratch copy, `stet prove` still passed with these four slips, none of which is in the program:
 a renewal's Undo takes out the old license, Remove takes out nothing, an amendment ignores its new
 terms' price, and taking an offered date erases the client's name.
+
+## January 8, 2027, second review, at 47c49c5
+
+I drove the built page in Chromium, with today set to March 1, 2027, and looked where the first review
+didn't. Each case starts from the samples. Touch was emulated, and not tried on a real phone. The code
+hasn't changed since the first review, so its two bugs are still open, and the numbers go on from them.
+
+### Bugs
+
+3. **On a phone, scrolling past the chart can erase the agreed fee, and another fee is then recorded.**
+   - Input: on a 390 × 800 touch screen, quote non-exclusive billboards in Latin America, March 15,
+     2027 – March 14, 2028. Enter an agreed fee of 4000 and the name "Pier Coffee". Scroll up to her
+     answers. Scroll back down with a swipe that starts on the red bar, and goes 200 pixels up and 60
+     to either side. Press "Record as granted".
+   - Right answer: a license at $4,000. README.md says that the agreed fee is the one recorded, and
+     that a change to the request empties it. She only scrolled, and the request is the same.
+   - What it did: the page scrolled and the dates ended as they were, but the agreed fee was emptied,
+     far below the screen and with no message. The license was saved at $4,680. In an amendment to
+     Halden Outdoor, such a swipe turned an agreed $11,000 into $9,360.
+   - To see it: send the swipe as touches (`Input.dispatchTouchEvent`). It happened in 10, 20 and 40
+     even steps. Swipes that drifted 50 pixels or less were harmless.
+   - The first review asked whether a cancelled drag should keep the fee. This is a bug whatever the
+     answer, since she never meant to drag.
+
+### For the owner to decide
+
+- **Should a two-digit year be explained?** Type the days 06/01/27 and 06/30/27. The fields show 0027
+  and turn red, but the hint is "Give both days, or pick a length.", and not "Give the year in full."
+  Picking "3 months", as it suggests, replaces her June 1 with today, and quotes March 1 – May 31. A
+  test expects that hint, so it may be deliberate.
+- **Should a discount outlast an amendment that takes the fee to $0?** Record bug 3's request at
+  $1,000. Amend it to web advertising, and save, at $0. Amend it back to billboards: the very terms
+  that were agreed at $1,000 now cost $3,330. Each step follows README.md.
+- **Does "no server" mean that she can open it from a file?** README.md says that it needs "no server
+  to run", but site/dist/index.html, opened as a file, shows only "This page doesn't run from a file.
+  Put it on a web server." It works from a plain server of static files.
+- **Should the chart work in high contrast?** With forced colors, the key's Exclusive, Non-exclusive
+  and Clash are three identical empty boxes, and every bar is hollow. The notes still name each clash.
+
+### Tried, and found right
+
+- Double-clicks and double taps on the offers of a later start and a last day, both exclusivity
+  answers, and Amend, at many scroll positions on three sizes of screen. Also on one of two Undos.
+- Amend, Renew, Remove and Undo by the keyboard, and Enter pressed twice or held to save an amendment
+  while a named quote is set aside.
+- A refused Undo, which stayed on offer under seven later messages.
+- Storage that's really full and then freed, and a removal after going Back to a page that had been
+  left while another tab renewed.
+- Impossible and half-erased dates, and a reload with one in an amendment.
+- The clipboard's text for an amendment, and for a license that another tab amends while its dialog is open.
+- Sorting by fee, by last day, and by names with small letters or accents.
+- Today's date in Thai, Persian and Arabic locales, and at UTC+14.
+- A mouse drag that's let go far from the bar, and pictures in dark mode and at 320 pixels wide.
