@@ -51,6 +51,19 @@ pub fn ask_for_a_year() -> BrowserTab {
   tab
 }
 
+// The same from March 15, with Pier Coffee's name typed and nothing recorded.
+pub fn quote_pier_coffee(tab: BrowserTab, exclusivity: Str = "Non-exclusive") {
+  for control in ["Advertising", "Billboards and transit", "Latin America", "Continue"] {
+    tab.click(control)
+  }
+
+  tab.type("First day", "2027-03-15")
+  tab.type("Last day", "2028-03-14")
+  tab.click("Continue")
+  tab.click(exclusivity)
+  tab.type("Client's name", "Pier Coffee")
+}
+
 pub fn choose_exclusivity(tab: BrowserTab, exclusivity: Str) {
   tab.click("Change exclusivity")
   tab.click(exclusivity)
