@@ -3,6 +3,7 @@ import widgets/toasts
 import ./chart/timeline { Timeline }
 import ./state/book
 import ./state/form
+import ./views/double_press { DoublePressGuard }
 import ./views/licenses { Licenses }
 import ./views/masthead { Masthead }
 import ./views/outcome { Outcome }
@@ -56,5 +57,6 @@ view Page() {
     if book.ledger is some(ledger) { <Licenses ledger={ledger}/> }
     <dialog.ConfirmDialog/>
     <toasts.ToastList/>
+    <DoublePressGuard/>
   </main>
 }

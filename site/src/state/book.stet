@@ -34,6 +34,9 @@ pub live ledger: Ledger? = if @is_original {
 
 pub var has_save_failed = false
 
+// How many changes this tab has saved, counting one that left the list the same.
+pub var saves = 0
+
 // The samples are dated from today, so they'd move every month if they weren't saved at once. They
 // stay out of :unsent, where what a crash took may be about to come back.
 task keep_the_samples {
@@ -57,6 +60,7 @@ fn save(next: Ledger) -> Bool {
   @saved.read_again()
   @has_save_failed = @saved.found != next
   if @has_save_failed { return false }
+  @saves += 1
 
   // An earlier version can't read this, so it warns her instead of trusting a stale list.
   _ = Storage.set(:local, ledger_key, "moved")
@@ -136,6 +140,7 @@ pub fn start_new_list() -> Bool {
   is_saved = Storage.set(area, free_backup_key(area), Storage.get(area, ledger_key))
     and Storage.set(area, ledger_key, json.encode(Ledger()))
   @has_save_failed = not is_saved
+  if is_saved { @saves += 1 }
   is_saved
 }
 
