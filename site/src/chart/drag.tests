@@ -1,5 +1,5 @@
-import test_tabs { BrowserTab, css }
-import ../views/steps { answers_shown, ask_for_billboards }
+import test_tabs { BrowserTab, css, open_blank_tab, open_tab }
+import ../views/steps { answers_shown, ask_for_billboards, entered, quote_pier_coffee, rows }
 
 // The point on the request's bar, or level with it, that's some days after its first day's start.
 fn point(tab: BrowserTab, days: F64) -> (F64, F64) {
@@ -93,4 +93,45 @@ test "once a drag has begun, it can settle just a day from where it started" wit
   tab.point_at(css("#plot"), x, y)
   tab.pointer_up()
   expect answers_shown(tab)[3] == "Sep 2 – Oct 1, 2027"
+}
+
+fn agree_a_fee(tab: BrowserTab) -> List<Text> {
+  quote_pier_coffee(tab)
+  tab.type("Agreed fee", "4000")
+  entered(tab)
+}
+
+test "a scroll that begins on the bar keeps the agreed fee" with test_tabs {
+  set_time_limit(120s)
+  tab = open_blank_tab()
+  tab.add_touch_screen()
+  tab.resize(390, 800)
+  tab.visit("/")
+  request = agree_a_fee(tab)
+  tab.scroll_by(css("html"), 0.0, tab.bounding_box(css(".request .bar")).y - 500.0)
+
+  // The page moves under the finger, so each step is measured from where it is by then.
+  (bar, drift) = (tab.bounding_box(css(".request .bar")), each(-3.0, 3.0))
+  tab.finger_down(css(".request .bar"), 80.0, 8.0)
+  for step in 1..=20 {
+    y = bar.y + 8.0 - 10.0 * F64(step) - tab.bounding_box(css("html")).y
+    tab.finger_move(css("html"), bar.x + 80.0 + drift * F64(step), y)
+  }
+
+  tab.finger_up()
+  expect tab.bounding_box(css(".request .bar")).y < bar.y - 100.0 and entered(tab) == request
+  tab.click("Record as granted")
+  expect rows(tab).any(row => row.starts_with("Pier Coffee") and row.ends_with("$4,000"))
+}
+
+test "Escape during a drag brings back the agreed fee, for good" with test_tabs {
+  tab = open_tab("/")
+  request = agree_a_fee(tab)
+  hold_and_move(tab, 45.0)
+  expect entered(tab)[3] == "Apr 29, 2027 – Apr 28, 2028" and tab.value("Agreed fee") == ""
+  tab.press("escape")
+  tab.pointer_up()
+  expect entered(tab) == request
+  tab.reload()
+  expect entered(tab) == request and tab.texts(css(".total")) == ["Fee $4,000"]
 }
