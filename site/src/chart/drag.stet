@@ -22,6 +22,9 @@ var held: Drag? = none
 pub live held_scale = @held?.scale
 
 pub fn begin(event: PointerEvent, scale: Scale, original: Period) {
+  // What she has entered changes only by being saved, and a drag saves nothing until it's finished.
+  claim never uses Storage.set
+
   if event.button != 0 or @held is not none { return }
   plot = page.rect("#plot") else return
   @held = Drag {
@@ -34,6 +37,8 @@ pub fn begin(event: PointerEvent, scale: Scale, original: Period) {
 }
 
 pub fn follow(event: PointerEvent) {
+  claim never uses Storage.set
+
   drag = @held else return
   if event.id != drag.pointer { return }
   distance = event.client_x - drag.from_x
@@ -45,6 +50,8 @@ pub fn follow(event: PointerEvent) {
 pub fn finish() { @held = none }
 
 pub fn cancel() {
+  claim never uses Storage.set
+
   drag = @held else return
   finish()
   form.set_period(drag.original)

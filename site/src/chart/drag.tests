@@ -1,5 +1,5 @@
 import test_tabs { BrowserTab, css, open_blank_tab, open_tab }
-import ../views/steps { answers_shown, ask_for_billboards, entered, quote_pier_coffee, rows }
+import ../views/steps { amend, answers_shown, ask_for_billboards, entered, quote_pier_coffee, rows }
 
 // The point on the request's bar, or level with it, that's some days after its first day's start.
 fn point(tab: BrowserTab, days: F64) -> (F64, F64) {
@@ -134,4 +134,59 @@ test "Escape during a drag brings back the agreed fee, for good" with test_tabs 
   expect entered(tab) == request
   tab.reload()
   expect entered(tab) == request and tab.texts(css(".total")) == ["Fee $4,000"]
+}
+
+type Ending = escape | arrow_and_escape | interrupted | reload | back_and_let_go | let_go
+
+// Drags the bar 150 days on, which takes Halden's amendment into a clash, and then back to 45.
+fn wander(tab: BrowserTab, ending: Ending) {
+  (start, path) = (point(tab, 10.0), [point(tab, 160.0), point(tab, 55.0)])
+  if ending == :interrupted {
+    tab.finger_down(css("#plot"), start.0, start.1)
+    for (x, y) in path { tab.finger_move(css("#plot"), x, y) }
+  } else {
+    tab.point_at(css("#plot"), start.0, start.1)
+    tab.pointer_down()
+    for (x, y) in path { tab.point_at(css("#plot"), x, y) }
+  }
+
+  expect tab.value("Agreed fee") == ""
+  match ending {
+    :escape => tab.press("escape")
+    :arrow_and_escape => for key in ["right", "escape"] { tab.press(key) }
+    :interrupted => tab.cancel_touch()
+    :reload => tab.reload()
+    :back_and_let_go => tab.point_at(css("#plot"), start.0, start.1)
+    :let_go => {}
+  }
+
+  if ending != :interrupted { tab.pointer_up() }
+}
+
+test "a drag empties the agreed fee just if it's let go on other dates" with test_tabs {
+  set_time_limit(120s)
+  (is_amendment, ending) = (each(false, true), Ending.all[each(0..Ending.all.size)])
+  tab = open_tab("/")
+  request = agree_a_fee(tab)
+  if is_amendment {
+    amend(tab, "Halden Outdoor")
+    tab.type("Agreed fee", "$11,000")
+  }
+
+  var expected = entered(tab)
+  if ending == :let_go {
+    expected[3] = if is_amendment { "Feb 15 – Oct 15, 2027" } else { "Apr 29, 2027 – Apr 28, 2028" }
+    expected[6] = ""
+  }
+
+  wander(tab, ending)
+  expect entered(tab) == expected
+  tab.reload()
+  expect entered(tab) == expected
+  if is_amendment {
+    tab.click("Cancel the amendment")
+    expect entered(tab) == request
+  } else {
+    expect tab.texts(css(".total")) == [if ending == :let_go { "Fee $4,680" } else { "Fee $4,000" }]
+  }
 }
