@@ -1,4 +1,5 @@
-// Moving the request along the chart. Its dates change as it moves, so the verdict follows it.
+// Moving the request along the chart. The verdict follows the dates that a drag is trying, and
+// they become her answer when she lets go.
 import page
 import ../rules/period { Period }
 import ../state/form
@@ -16,7 +17,8 @@ data Drag {
   has_started: Bool = false,
 }
 
-var held: Drag? = none
+var latest: Drag? = none
+live held = if form.trial is none { none } else { @latest }
 
 // The axis holds still during a drag, or the bar would slide out from under the pointer.
 pub live held_scale = @held?.scale
@@ -27,7 +29,8 @@ pub fn begin(event: PointerEvent, scale: Scale, original: Period) {
 
   if event.button != 0 or @held is not none { return }
   plot = page.rect("#plot") else return
-  @held = Drag {
+  form.try_period(original)
+  @latest = Drag {
     pointer: event.id,
     from_x: event.client_x,
     plot_width: plot.width,
@@ -43,18 +46,18 @@ pub fn follow(event: PointerEvent) {
   if event.id != drag.pointer { return }
   distance = event.client_x - drag.from_x
   if not drag.has_started and distance.abs() < pixels_to_start { return }
-  @held = Drag { ..drag, has_started: true }
-  form.set_period(drag.scale.slid(drag.original, distance / drag.plot_width))
+  @latest = Drag { ..drag, has_started: true }
+  form.try_period(drag.scale.slid(drag.original, distance / drag.plot_width))
 }
 
-pub fn finish() { @held = none }
+pub fn finish() {
+  if form.trial is some(period) { form.set_period(period) }
+}
 
 pub fn cancel() {
   claim never uses Storage.set
 
-  drag = @held else return
-  finish()
-  form.set_period(drag.original)
+  form.end_trial()
 }
 
 pub fn press_key(event: KeyEvent, period: Period) {
@@ -71,5 +74,6 @@ pub fn press_key(event: KeyEvent, period: Period) {
 }
 
 fn nudge(period: Period, days: Int) {
-  if period.starting(period.first + days) is some(moved) { form.set_period(moved) }
+  moved = period.starting(period.first + days) else return
+  if @held is none { form.set_period(moved) } else { form.try_period(moved) }
 }

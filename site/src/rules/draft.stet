@@ -4,6 +4,7 @@ import unicode
 import ./answers { Answers, answers_for }
 import ./fee { Fee, fee_for }
 import ./ledger { License }
+import ./period { Period }
 import ./price { Entry, Price, price_for, read_entry }
 import ./quote
 import ./rights { Region, Rights }
@@ -30,6 +31,16 @@ pub fn Draft.with_answers(self, answers: Answers) -> Draft {
   claim if answers == @answers { result == self }
 
   if answers == @answers { self } else { Draft { ..self, answers, agreed_fee: "" } }
+}
+
+// The dates that she has already change nothing, and any others empty the agreed fee.
+pub fn Draft.with_period(self, period: Period) -> Draft {
+  claim if @answers.period() == period { result == self }
+  claim if @answers.period() is some(before) and before != period { result.agreed_fee == "" }
+
+  var answers = copy @answers
+  answers.set_period(period)
+  @with_answers(answers)
 }
 
 pub fn Draft.amended_id(self) -> Str? { @original?.id }

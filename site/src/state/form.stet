@@ -14,16 +14,22 @@ live saved_fee = storage.slot<Text>("agreed_fee", "", area: :session)
 // While there's an amendment, the slots above aren't touched, which is how they're set aside.
 live amendment = storage.slot<Draft?>("amendment", none, area: :session)
 
-pub live draft = @amendment.value else Draft {
+live kept = @amendment.value else Draft {
   answers: @saved_answers.value,
   client: @saved_client.value,
   agreed_fee: @saved_fee.value,
 }
 
+// The dates that she's trying by a drag. The page shows them, and what's kept stays as it was. Any
+// change to that ends the trial.
+pub var trial: Period? = none
+
+pub live draft = if @trial is some(period) { @kept.with_period(period) } else { @kept }
 pub live answers = @draft.answers
 pub var open: Question? = @answers.next_question()
 
 fn keep(take next: Draft) {
+  end_trial()
   if next.original is not none {
     @amendment.set(next)
     return
@@ -40,7 +46,7 @@ fn change(make_change: fn(edit Answers)) {
   keep(@draft.with_answers(next))
 }
 
-pub fn set_client(name: Str) { keep(Draft { ..@draft, client: name }) }
+pub fn set_client(name: Str) { keep(Draft { ..@kept, client: name }) }
 
 pub fn set_agreed_fee(typed: Str) { keep(Draft { ..@draft, agreed_fee: typed }) }
 
@@ -65,13 +71,14 @@ pub fn finish() { start_over() }
 
 // This drops an unfinished amendment, unless it's to the same license on the same terms.
 pub fn amend(license: License) {
-  if @draft.original != license { @amendment.set(amendment_to(license)) }
+  if @draft.original != license { keep(amendment_to(license)) }
   @open = @answers.next_question()
   Window.focus("request")
   Window.scroll_to("request")
 }
 
 pub fn cancel_amendment() {
+  end_trial()
   @amendment.set(none)
   advance()
 }
@@ -111,4 +118,8 @@ pub fn set_first_day(date: Date?) { change(it => it.first_day = date) }
 
 pub fn set_last_day(date: Date?) { change(it => it.last_day = date) }
 
-pub fn set_period(period: Period) { change(it => it.set_period(period)) }
+pub fn set_period(period: Period) { keep(@kept.with_period(period)) }
+
+pub fn try_period(period: Period) { @trial = period }
+
+pub fn end_trial() { @trial = none }
