@@ -50,6 +50,42 @@ test "a license is renewed only once, but its renewal can be renewed" {
   ]
 }
 
+// Renews Tidewater Bank, amends the renewal, and renews the first license again.
+fn renew_again_after(make_change: fn(BrowserTab)) -> BrowserTab {
+  tab = open_tab("/")
+  click_renew(tab, "Tidewater Bank", "Jun 1, 2027")
+  open_license(tab, "Tidewater Bank", "Mar 1, 2028")
+  tab.click("Amend")
+  make_change(tab)
+  tab.click("Save the amendment")
+  wait(15s)  // Earlier messages go.
+  click_renew(tab, "Tidewater Bank", "Jun 1, 2027")
+  tab
+}
+
+test "Renew doesn't sell again what an amended renewal still holds, even for one day" {
+  is_wider = each(true, false)
+  tab = renew_again_after(it => {
+    if is_wider { toggle_regions(it, ["Latin America"]) } else { end_on(it, "2028-03-01") }
+  })
+
+  held = if is_wider { "Mar 1 – Nov 30, 2028" } else { "Mar 1, 2028" }
+  expect rows(tab).size == 7
+  expect tab.is_visible(
+    "Tidewater Bank can't be renewed for Mar 1 – Nov 30, 2028,"
+      + " since they already hold some of those rights for {held}."
+  )
+}
+
+test "another placement is another sale" {
+  tab = renew_again_after(it => {
+    for control in ["Change placement", "Web and social media"] { it.click(control) }
+  })
+
+  expect rows(tab).size == 8
+  expect tab.is_visible("Renewed Tidewater Bank for Mar 1 – Nov 30, 2028, at $2,592.")
+}
+
 fn ask_at_an_agreed_fee() -> BrowserTab {
   tab = ask_for_billboards("2027-03-15", "2028-03-14")
   toggle_regions(tab, ["US & Canada", "Latin America"])
