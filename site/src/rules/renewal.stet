@@ -1,7 +1,7 @@
 // Granting a client the same again.
 import unicode
 import ./ledger { Ledger, License }
-import ./period { Period }
+import ./period { Day, Period }
 import ./rights { Region, Rights }
 
 // Why a license wasn't renewed. A period is the one that its renewal would have had.
@@ -15,10 +15,14 @@ fn renewal_of(license: License, new_id: Str) -> License? {
   License { ..license, id: new_id, rights: Rights { ..license.rights, period } }
 }
 
+fn is_same_client(one: Str, other: Str) -> Bool {
+  unicode.fold_simple(one) == unicode.fold_simple(other)
+}
+
 // She may have recorded it by hand, with other capitals, or the regions ticked in another order.
 fn is_same_deal(one: License, other: License) -> Bool {
   claim result
-    == (unicode.fold_simple(one.client) == unicode.fold_simple(other.client)
+    == (is_same_client(one.client, other.client)
       and one.rights.usage == other.rights.usage
       and one.rights.period == other.rights.period
       and one.rights.is_exclusive == other.rights.is_exclusive
@@ -28,7 +32,7 @@ fn is_same_deal(one: License, other: License) -> Bool {
 
   one.rights == Rights { ..other.rights, territory: one.rights.territory }
     and Region.all.all(it => one.rights.territory.has(it) == other.rights.territory.has(it))
-    and unicode.fold_simple(one.client) == unicode.fold_simple(other.client)
+    and is_same_client(one.client, other.client)
 }
 
 // Whether one license starts the day after another ends, with the same client, fee and other terms.
@@ -60,10 +64,18 @@ pub fn add_renewal(edit ledger: Ledger, id: Str, new_id: Str) -> License {
         not is_same_deal(other, wanted) and not wanted.rights.clashes_with(other.rights)
       })
 
-  // Renew never bills a client for rights that they hold already, however often it's pressed.
+  // Renew never sells a client a region and a day that they hold already, for the same print run or
+  // placement.
   claim if succeeds {
     every other in held {
-      other.client != result.client or other.rights != result.rights
+      if is_same_client(other.client, result.client) and other.rights.usage == result.rights.usage {
+        every region: Region {
+          every day: Day {
+            not (other.rights.allows(result.rights.use(), region, day)
+              and result.rights.allows(result.rights.use(), region, day))
+          }
+        }
+      }
     }
   }
 
