@@ -304,7 +304,7 @@ test "amendments in two tabs agree with a plain model" {
 }
 
 // Renewals, from the words of README.md. No license here is a month long, so each renews by days.
-type Answer = renewed | undone | already_renewed | clashes
+type Answer = renewed | undone | already_renewed | clashes | already_held
 
 fn renew(tab: BrowserTab, license: Int, is_undone: Bool, edit books: Books) -> Answer {
   held = copy books.granted[license]
@@ -326,6 +326,19 @@ fn renew(tab: BrowserTab, license: Int, is_undone: Bool, edit books: Books) -> A
     return :clashes
   }
 
+  owned = books.granted.filter(other => {
+    other.client == held.client
+      and other.request.wish.purpose == held.request.wish.purpose
+      and other.request.cells().any(cell => again.request.cells().has(cell))
+  })
+
+  if not owned.is_empty() {
+    (_, some(named)) = message.cut_text("already hold") else panic("nothing held is named")
+    expect named.split_text("2027").list().size == owned.size + 1
+    expect owned.all(it => named.contains("Mar {it.request.first} – Mar {it.request.last()}, 2027"))
+    return :already_held
+  }
+
   if is_undone {
     tab.click("Undo")
     return :undone
@@ -341,9 +354,9 @@ test "renewals in two tabs agree with a plain model" {
   open_blank_tab().store(:local, "ledger", `{"licenses":[]}`)
   tabs = [open_tab("/"), open_tab("/")]
   var dice = random.new(each(1, 2)), books = Books {}, answers = Set<Answer>()
-  for first in [1, 4, 9] {
-    wish = Wish { purpose: :billboard, reach: :both, length: 2, is_shared: first == 4 }
-    held = Held { client: "Client {first}", request: Request { wish, first } }
+  for (client, first) in [(1, 1), (4, 4), (9, 9), (4, 5)] {
+    wish = Wish { purpose: :billboard, reach: :both, length: 2, is_shared: client == 4 }
+    held = Held { client: "Client {client}", request: Request { wish, first } }
     answer(tabs[0], held.request)
     tabs[0].type("Agreed fee", "{first * 100}")
     grant_to(tabs[0], held.client)

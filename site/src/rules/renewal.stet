@@ -5,7 +5,12 @@ import ./period { Day, Period }
 import ./rights { Region, Rights }
 
 // Why a license wasn't renewed. A period is the one that its renewal would have had.
-pub type NotRenewed = missing | too_late | already_renewed(Period) | taken(Period, List<License>)
+pub type NotRenewed =
+  | missing
+  | too_late
+  | already_renewed(Period)
+  | taken(Period, List<License>)
+  | already_held(Period, List<License>)
 
 // This is none if it would run off the calendar.
 fn renewal_of(license: License, new_id: Str) -> License? {
@@ -30,8 +35,27 @@ fn is_same_deal(one: License, other: License) -> Bool {
         one.rights.territory.has(region) == other.rights.territory.has(region)
       })
 
+  claim if result { sells_twice(one, other) }
+
   one.rights == Rights { ..other.rights, territory: one.rights.territory }
     and Region.all.all(it => one.rights.territory.has(it) == other.rights.territory.has(it))
+    and is_same_client(one.client, other.client)
+}
+
+// Whether one client would pay twice for a region and a day. Another print run or placement is
+// another sale.
+fn sells_twice(one: License, other: License) -> Bool {
+  claim result
+    == (is_same_client(one.client, other.client)
+      and one.rights.usage == other.rights.usage
+      and any region: Region {
+        one.rights.territory.has(region) and other.rights.territory.has(region)
+      }
+      and any day: Day { one.rights.period.has(day) and other.rights.period.has(day) })
+
+  one.rights.usage == other.rights.usage
+    and one.rights.territory.any(it => other.rights.territory.has(it))
+    and one.rights.period.overlaps(other.rights.period)
     and is_same_client(one.client, other.client)
 }
 
@@ -61,7 +85,7 @@ pub fn add_renewal(edit ledger: Ledger, id: Str, new_id: Str) -> License {
     == (found is some(renewed)
       and renewal_of(renewed, new_id) is some(wanted)
       and every other in held {
-        not is_same_deal(other, wanted) and not wanted.rights.clashes_with(other.rights)
+        not sells_twice(other, wanted) and not wanted.rights.clashes_with(other.rights)
       })
 
   // Renew never sells a client a region and a day that they hold already, for the same print run or
@@ -88,6 +112,10 @@ pub fn add_renewal(edit ledger: Ledger, id: Str, new_id: Str) -> License {
     fail NotRenewed.already_renewed(period)
   }
 
-  ledger.grant(renewal) catch taken { fail NotRenewed.taken(period, taken.clashes) }
+  var next = copy ledger
+  next.grant(renewal) catch taken { fail NotRenewed.taken(period, taken.clashes) }
+  owned = ledger.licenses.filter(it => sells_twice(it, renewal))
+  if not owned.is_empty() { fail NotRenewed.already_held(period, owned) }
+  ledger = next
   renewal
 }

@@ -43,22 +43,49 @@ test "it's already renewed at any fee, whatever the capitals or the order of the
   expect refusal(ledger, "Café") == :already_renewed(july.rights.period)
 }
 
-test "a license that differs in its client, or in any one term, isn't the renewal" {
+// Renews client 0's June in Europe, beside other licenses.
+fn refusal_beside(others: [License]) -> NotRenewed? {
+  var ledger = ledger_of([non_exclusive("2027-06-01", "2027-06-30")])
+  for other in others { ledger.grant(other) }
+  refusal(ledger, "0")
+}
+
+fn own(rights: Rights) -> License { License { ..license("0", rights), id: "other" } }
+
+test "another client, use, placement, region or day is another sale" {
   july = non_exclusive("2027-07-01", "2027-07-31")
   others = [
     license("Harbor", july),
-    license("0", Rights { ..july, usage: :advertising(:outdoor) }),
-    license("0", Rights { ..july, territory: [:europe, :asia] }),
-    license("0", non_exclusive("2027-07-02", "2027-07-31")),
-    license("0", non_exclusive("2027-07-01", "2027-08-01")),
-    license("0", Rights { ..july, is_exclusive: true }),
+    own(Rights { ..july, usage: :editorial(:small) }),
+    own(Rights { ..july, usage: :advertising(:outdoor) }),
+    own(Rights { ..july, territory: [:asia] }),
+    own(non_exclusive("2027-08-01", "2027-08-31")),
   ]
-  other = License { ..others[each(0..6)], id: "other" }
-  var ledger = ledger_of([non_exclusive("2027-06-01", "2027-06-30")])
-  ledger.grant(other)
-  if other.rights.is_exclusive {
-    expect refusal(ledger, "0") == :taken(july.period, [other])
-  } else {
-    expect refusal(ledger, "0") is none
+  expect refusal_beside([others[each(0..5)]]) is none
+}
+
+test "a renewal that the client holds in part is refused, and names each such license" {
+  july = non_exclusive("2027-07-01", "2027-07-31")
+  held = [
+    own(Rights { ..july, territory: [:europe, :asia] }),
+    own(non_exclusive("2027-07-02", "2027-07-31")),
+    own(non_exclusive("2027-07-01", "2027-08-01")),
+    own(non_exclusive("2027-07-31", "2027-08-31")),
+    own(non_exclusive("2027-06-15", "2027-07-01")),
+  ]
+  for one in held {
+    expect refusal_beside([one]) == :already_held(july.period, [one])
   }
+
+  expect refusal_beside(held + [license("Harbor", july)]) == :already_held(july.period, held)
+}
+
+test "an earlier renewal or a clash is given ahead of what the client holds in part" {
+  july = non_exclusive("2027-07-01", "2027-07-31")
+  part = own(non_exclusive("2027-07-01", "2027-07-10"))
+  expect refusal_beside([part, own(july)]) == :already_renewed(july.period)
+  rival = license("Harbor", exclusive("2027-07-20", "2027-07-31"))
+  expect refusal_beside([part, rival]) == :taken(july.period, [rival])
+  same_but_exclusive = own(Rights { ..july, is_exclusive: true })
+  expect refusal_beside([same_but_exclusive]) == :taken(july.period, [same_but_exclusive])
 }

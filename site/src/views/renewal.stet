@@ -34,6 +34,11 @@ fn explanation(client: Str, reason: NotRenewed) -> Text {
       rivals = listed(clashes.map(it => "{it.client} ({date_range(it.rights.period)})"))
       "{client} can't be renewed for {date_range(period)}, since that clashes with {rivals}."
     }
+    :already_held(period, licenses) => {
+      dates = listed(licenses.map(it => date_range(it.rights.period)))
+      "{client} can't be renewed for {date_range(period)},"
+        + " since they already hold some of those rights for {dates}."
+    }
   }
 }
 
