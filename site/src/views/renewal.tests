@@ -2,8 +2,8 @@ import json
 import test_tabs { BrowserTab, css, in_row, open_blank_tab, open_tab, wait }
 import ../rules/examples { exclusive, ledger_of, non_exclusive }
 import ./steps {
-  amend, ask_for_billboards, end_on, entered, grant_to, open_amending, remove_license, rows,
-  toggle_regions,
+  amend, ask_for_billboards, ask_for_web_ads, end_on, entered, grant_to, open_amending,
+  remove_license, rows, toggle_regions,
 }
 
 with test_tabs
@@ -103,9 +103,7 @@ test "a renewal keeps the fee that was agreed" {
 }
 
 fn renew_web_ads(first: Str, last: Str) -> BrowserTab {
-  tab = ask_for_billboards(first, last)
-  toggle_regions(tab, ["US & Canada", "Latin America"])
-  for control in ["Change placement", "Web and social media"] { tab.click(control) }
+  tab = ask_for_web_ads(first, last)
   grant_to(tab, "Pier Coffee")
   tab.click(css(".client", text: "Pier Coffee"))
   tab.click("Renew")
@@ -120,6 +118,24 @@ test "a renewal runs for as many days or months, in the past or to the calendar'
   )
   expect rows(renew_web_ads(first, last))
     .has("Pier Coffee Advertising Latin America {renewed} Non-exclusive $750")
+}
+
+test "a name that's spelled another way is the same client, and is saved as she typed it" {
+  (april, may, is_one_client) = each(
+    ("Weiß Verlag", "WEISS VERLAG", true),
+    ("Caf\u{e9}", "Cafe\u{301}", true),
+    ("Pier Coffee", "Pier  Coffee", true),
+    ("Pier Coffee", "Pier\u{a0}Coffee", true),
+    ("Café", "Cafe", false),
+  )
+  grant_to(ask_for_web_ads("2027-04-01", "2027-04-30"), april)
+  grant_to(ask_for_web_ads("2027-05-01", "2027-05-31"), may)
+  tab = open_tab("/")
+  click_renew(tab, april, "Apr 1, 2027")
+  expect rows(tab).size == if is_one_client { 8 } else { 9 }
+  expect tab.is_visible("{april} is already renewed for May 1 – May 31, 2027.") == is_one_client
+  saved = tab.stored(:unsent, "ledger") else panic("nothing was saved")
+  expect saved.contains("\"{april}\"") and saved.contains("\"{may}\"")
 }
 
 test "a renewal that would end after the year 9999 isn't added" {

@@ -22,6 +22,14 @@ pub fn ask_for_billboards(first: Str, last: Str, exclusivity: Str = "Non-exclusi
   tab
 }
 
+// These are non-exclusive, in Latin America.
+pub fn ask_for_web_ads(first: Str, last: Str) -> BrowserTab {
+  tab = ask_for_billboards(first, last)
+  toggle_regions(tab, ["US & Canada", "Latin America"])
+  for control in ["Change placement", "Web and social media"] { tab.click(control) }
+  tab
+}
+
 pub fn toggle_regions(tab: BrowserTab, regions: [Str]) {
   tab.click("Change territory")
   for region in regions { tab.click(region) }
