@@ -1,3 +1,4 @@
+import random
 import ./examples { dates, exclusive, ledger_of, license, non_exclusive }
 
 test "a renewal is added with the same client, terms and fee" {
@@ -88,4 +89,51 @@ test "an earlier renewal or a clash is given ahead of what the client holds in p
   expect refusal_beside([part, rival]) == :taken(july.period, [rival])
   same_but_exclusive = own(Rights { ..july, is_exclusive: true })
   expect refusal_beside([same_but_exclusive]) == :taken(july.period, [same_but_exclusive])
+}
+
+// A name is made of words, and each letter and each gap can be spelled in four ways.
+type Letter = e | acute_e | two_accents | sharp_s | sigma
+type Word = List<Letter> where 1 <= it.size <= 3
+type Name = List<Word> where 1 <= it.size <= 3
+
+table spellings(letter: Letter) -> List<Text> {
+  :e           => ["e", "E", "e", "E"]
+  :acute_e     => ["\u{e9}", "\u{c9}", "e\u{301}", "E\u{301}"]
+  :two_accents => ["\u{1ec7}", "\u{ca}\u{323}", "e\u{323}\u{302}", "E\u{302}\u{323}"]
+  :sharp_s     => ["ß", "ẞ", "ss", "SS"]
+  :sigma       => ["σ", "ς", "Σ", "Σ"]
+}
+
+const gaps: List<Text> = [" ", "  ", "\u{a0}", "\u{202f} \u{3000}"]
+
+fn spell(name: Name, edit dice: random.Rng) -> Text {
+  var text = ""
+  for i, word in name {
+    if i > 0 { text.add(gaps[dice.below(4)]) }
+    for letter in word { text.add(spellings(letter)[dice.below(4)]) }
+  }
+
+  text
+}
+
+// Renews one client's June while the other holds all of July, and then while they hold a day of it.
+fn expect_one_client(one: Str, other: Str, is_one_client: Bool) {
+  for last in ["2027-07-31", "2027-07-01"] {
+    var ledger = Ledger()
+    ledger.grant(license(one, non_exclusive("2027-06-01", "2027-06-30")))
+    ledger.grant(license(other, non_exclusive("2027-07-01", last)))
+    expect (refusal(ledger, one) is not none) == is_one_client
+  }
+}
+
+test "names are one client's just if they have the same words" (one: Name, other: Name, seed: u8) {
+  var dice = random.new(seed)
+  typed = spell(one, edit dice)
+  expect_one_client(typed, spell(one, edit dice), true)
+  expect_one_client(typed, spell(other, edit dice), one == other)
+}
+
+test "a missing accent or space makes another client, and so does a Turkish capital" {
+  (one, other) = each(("Café", "Cafe"), ("Pier Coffee", "PierCoffee"), ("Işık", "IŞIK"))
+  expect_one_client(one, other, false)
 }
