@@ -20,11 +20,12 @@ fn renewal_of(license: License, new_id: Str) -> License? {
   License { ..license, id: new_id, rights: Rights { ..license.rights, period } }
 }
 
-fn is_same_client(one: Str, other: Str) -> Bool {
-  unicode.fold_simple(one) == unicode.fold_simple(other)
-}
+// This is the same whatever the capitals, the spaces between words, or how an accent was typed.
+fn client_key(name: Str) -> Text { unicode.words(unicode.name_key(name)).join(" ") }
 
-// She may have recorded it by hand, with other capitals, or the regions ticked in another order.
+fn is_same_client(one: Str, other: Str) -> Bool { client_key(one) == client_key(other) }
+
+// She may have recorded it by hand, with another spelling, or the regions ticked in another order.
 fn is_same_deal(one: License, other: License) -> Bool {
   claim result
     == (is_same_client(one.client, other.client)
