@@ -1,5 +1,7 @@
 import test_tabs { BrowserTab, css, open_blank_tab, open_tab }
-import ../views/steps { amend, answers_shown, ask_for_billboards, entered, quote_pier_coffee, rows }
+import ../views/steps {
+  amend, answers_shown, ask_for_billboards, ask_for_web_ads, entered, quote_pier_coffee, rows,
+}
 
 // The point on the request's bar, or level with it, that's some days after its first day's start.
 fn point(tab: BrowserTab, days: F64) -> (F64, F64) {
@@ -52,6 +54,16 @@ test "the arrow keys move it by a day or a week, and the date fields follow" wit
   expect tab.is_visible("Clear to license")
   tab.press("shift+left")
   expect (tab.value("First day"), tab.value("Last day")) == ("2027-08-25", "2027-09-03")
+}
+
+test "the left arrow stops at January 1, 1000" with test_tabs {
+  tab = ask_for_web_ads("1000-01-01", "1000-02-01")
+  tab.press_in(css(".request .bar"), "left")
+  expect answers_shown(tab)[3] == "Jan 1 – Feb 1, 1000" and tab.texts(css(".total")) == ["Fee $938"]
+  tab.press("right")
+  expect answers_shown(tab)[3] == "Jan 2 – Feb 2, 1000"
+  tab.press("shift+left")
+  expect answers_shown(tab)[3] == "Jan 1 – Feb 1, 1000"
 }
 
 test "the axis holds still during a drag, and grows once she lets go" with test_tabs {

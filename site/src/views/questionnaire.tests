@@ -1,4 +1,4 @@
-import test_tabs { css, open_tab, wait }
+import test_tabs { BrowserTab, css, open_tab, wait }
 import ./steps { answers_shown, ask_for_billboards, open_at_dates }
 
 with test_tabs
@@ -65,12 +65,30 @@ test "a year that's half typed is explained, and isn't quoted" {
   expect tab.count(css("#outcome")) == 1
   tab.click("Change dates")
   tab.type("First day", "0202-09-01")
-  expect tab.is_visible("Give both days, or pick a length.") and tab.count(css("#outcome")) == 0
-
-  // The field takes such a year for no date at all, but the arrow keys can reach one.
-  tab.type("First day", "1000-01-01")
-  tab.press_in(css(".request .bar"), "left")
   expect tab.is_visible("Give the year in full.") and tab.count(css("#outcome")) == 0
+}
+
+fn days_shown(tab: BrowserTab) -> (Text, Text) { (tab.value("First day"), tab.value("Last day")) }
+
+fn type_keys(tab: BrowserTab, field: Str, keys: Str) {
+  tab.focus(field)
+  for key in keys.chars { tab.press("{key}") }
+}
+
+test "two-digit years are explained, and a length doesn't replace her first day" {
+  tab = open_at_dates()
+  _ = tab.bounding_box("First day")  // This moves the test to Chromium.
+  type_keys(tab, "First day", "060127")
+  type_keys(tab, "Last day", "063027")
+  expect tab.is_visible("Give the year in full.")
+  tab.click("3 months")
+  expect days_shown(tab) == ("0027-06-01", "0027-06-30")
+
+  tab.focus("First day")
+  for key in ["right", "right", "2", "0", "2", "7"] { tab.press(key) }
+  expect tab.is_visible("Give the year in full.")
+  tab.click("3 months")
+  expect days_shown(tab) == ("2027-06-01", "2027-08-31")
 }
 
 test "a length counts from the first day, or from today if there's none" {
