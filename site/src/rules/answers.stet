@@ -8,6 +8,9 @@ import ./rights { Placement, PrintRun, Region, Rights, Territory, Usage, Use }
 // Earlier dates count as half typed.
 pub const start_of_year_1000: Day = -354_285
 
+// Dates that her request can be moved to, since it still has dates afterward.
+pub type Askable = Period where it.first >= start_of_year_1000
+
 pub table Question | label: Str    | prompt: Str {
   use              | "Use"         | "How will the picture be used?"
   print_run        | "Print run"   | "How large is the print run?"
@@ -67,6 +70,10 @@ pub fn Answers.usage(self) -> Usage? {
 }
 
 pub fn Answers.date_problem(self) -> DateProblem? {
+  claim (result == :short_year)
+    == (@first_day is some(first) and first.year < 1000
+      or @last_day is some(last) and last.year < 1000)
+
   (some(first), some(last)) = (@first_day, @last_day) else return :missing
 
   // A date field reads a half-typed 2027 as the year 2, 20 or 202.

@@ -1,10 +1,9 @@
 // All that she has entered toward a license, and the license that it makes.
 import json { Json }
 import unicode
-import ./answers { Answers, answers_for }
+import ./answers { Answers, Askable, answers_for }
 import ./fee { Fee, fee_for }
 import ./ledger { License }
-import ./period { Period }
 import ./price { Entry, Price, price_for, read_entry }
 import ./quote
 import ./rights { Region, Rights }
@@ -34,7 +33,8 @@ pub fn Draft.with_answers(self, answers: Answers) -> Draft {
 }
 
 // The dates that she has already change nothing, and any others empty the agreed fee.
-pub fn Draft.with_period(self, period: Period) -> Draft {
+pub fn Draft.with_period(self, period: Askable) -> Draft {
+  claim result.answers.period() == period
   claim if @answers.period() == period { result == self }
   claim if @answers.period() is some(before) and before != period { result.agreed_fee == "" }
 

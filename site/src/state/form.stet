@@ -1,10 +1,9 @@
 // What she has entered, and the question that's open. Each tab has its own, which outlast a reload.
 import storage
 import time { Date }
-import ../rules/answers { Answers, Question }
+import ../rules/answers { Answers, Askable, Question }
 import ../rules/draft { Draft, amendment_to }
 import ../rules/ledger { License }
-import ../rules/period { Period }
 import ../rules/rights { Placement, PrintRun, Region, Use }
 
 live saved_answers = storage.slot("answers", Answers {}, area: :session)
@@ -22,7 +21,7 @@ live kept = @amendment.value else Draft {
 
 // The dates that she's trying by a drag. The page shows them, and what's kept stays as it was. Any
 // change to that ends the trial.
-pub var trial: Period? = none
+pub var trial: Askable? = none
 
 pub live draft = if @trial is some(period) { @kept.with_period(period) } else { @kept }
 pub live answers = @draft.answers
@@ -118,8 +117,8 @@ pub fn set_first_day(date: Date?) { change(it => it.first_day = date) }
 
 pub fn set_last_day(date: Date?) { change(it => it.last_day = date) }
 
-pub fn set_period(period: Period) { keep(@kept.with_period(period)) }
+pub fn set_period(period: Askable) { keep(@kept.with_period(period)) }
 
-pub fn try_period(period: Period) { @trial = period }
+pub fn try_period(period: Askable) { @trial = period }
 
 pub fn end_trial() { @trial = none }

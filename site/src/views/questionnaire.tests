@@ -91,6 +91,25 @@ test "two-digit years are explained, and a length doesn't replace her first day"
   expect days_shown(tab) == ("2027-06-01", "2027-08-31")
 }
 
+test "whichever day has a short year, she's told, and only an empty first day counts from today" {
+  first = each("", "0002-06-01", "0999-12-31", "1000-01-01")
+  last = each("", "0027-06-30", "2027-06-30")
+  tab = open_at_dates()
+  tab.type("First day", first)
+  tab.type("Last day", last)
+  if each(false, true) { tab.reload() }
+  expect tab.is_visible("Give the year in full.")
+    == (first.starts_with("0") or last.starts_with("0"))
+
+  if tab.is_visible("Change dates") { tab.click("Change dates") }
+  tab.click("3 months")
+  expect days_shown(tab) == match first {
+    "" => ("2027-03-01", "2027-05-31")
+    "1000-01-01" => ("1000-01-01", "1000-03-31")
+    else => (first, last)
+  }
+}
+
 test "a length counts from the first day, or from today if there's none" {
   tab = open_at_dates()
   tab.click("3 months")
