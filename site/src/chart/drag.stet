@@ -1,6 +1,7 @@
 // Moving the request along the chart. The verdict follows the dates that a drag is trying, and
 // they become her answer when she lets go.
 import page
+import ../rules/answers { Askable, start_of_year_1000 }
 import ../rules/period { Period }
 import ../state/form
 import ./scale { Scale }
@@ -12,7 +13,7 @@ data Drag {
   pointer: Int,
   from_x: F64,
   plot_width: F64,
-  original: Period,
+  original: Askable,
   scale: Scale,
   has_started: Bool = false,
 }
@@ -23,7 +24,7 @@ live held = if form.trial is none { none } else { @latest }
 // The axis holds still during a drag, or the bar would slide out from under the pointer.
 pub live held_scale = @held?.scale
 
-pub fn begin(event: PointerEvent, scale: Scale, original: Period) {
+pub fn begin(event: PointerEvent, scale: Scale, original: Askable) {
   // What she has entered changes only by being saved, and a drag saves nothing until it's finished.
   claim never uses Storage.set
 
@@ -74,6 +75,6 @@ pub fn press_key(event: KeyEvent, period: Period) {
 }
 
 fn nudge(period: Period, days: Int) {
-  moved = period.starting(period.first + days) else return
+  moved = period.starting(max(period.first + days, start_of_year_1000)) else return
   if @held is none { form.set_period(moved) } else { form.try_period(moved) }
 }

@@ -18,6 +18,11 @@ test "a bar covers its last day, and is cut off at the chart's edge" {
   expect scale.extent(dates("2027-01-11", "2027-01-12")) is none
 }
 
+test "a drag stops at January 1, 1000, even if the axis goes further back" {
+  scale = Scale { shown: dates("0990-01-01", "1009-12-31") }
+  expect scale.slid(dates("1001-01-01", "1001-02-01"), -1.0) == dates("1000-01-01", "1000-02-01")
+}
+
 test "any request fits on the axis, with a few ticks" (period: Period) {
   scale = scale_for(date("2027-03-10"), [period])
   expect period.shared_with(scale.shown) == period

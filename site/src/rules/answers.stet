@@ -69,15 +69,16 @@ pub fn Answers.usage(self) -> Usage? {
   }
 }
 
+fn has_short_year(day: Date?) -> Bool { day is some(date) and date.year < 1000 }
+
 pub fn Answers.date_problem(self) -> DateProblem? {
   claim (result == :short_year)
     == (@first_day is some(first) and first.year < 1000
       or @last_day is some(last) and last.year < 1000)
 
-  (some(first), some(last)) = (@first_day, @last_day) else return :missing
-
   // A date field reads a half-typed 2027 as the year 2, 20 or 202.
-  if first.year < 1000 or last.year < 1000 { return :short_year }
+  if has_short_year(@first_day) or has_short_year(@last_day) { return :short_year }
+  (some(first), some(last)) = (@first_day, @last_day) else return :missing
   if last < first { :backwards } else { none }
 }
 

@@ -1,6 +1,6 @@
 // The controls that answer each question.
 import time { Date }
-import ../rules/answers { Question }
+import ../rules/answers { Askable, Question }
 import ../rules/fee
 import ../rules/period { months_from }
 import ../rules/rights { Placement, PrintRun, Region, Usage, Use }
@@ -150,7 +150,7 @@ view DatesForm() {
           type="button"
           class="plain length"
           aria-pressed={form.answers.period() == period}
-          on.click={form.set_period(period)}
+          on.click={if Askable.of(period) is some(dates) { form.set_period(dates) }}
         >
           {length.label}
         </button>
@@ -171,19 +171,22 @@ view DatesForm() {
   </form>
 }
 
-// The field is tied to a var of its own, so that a half-erased date counts as no date.
+fn field_text(date: Date?) -> Text { date.map(it => "{it}") else "" }
+
+// The field is tied to a var of its own, so that a half-erased date counts as no date. That's text,
+// since a field that's tied to a Date takes a year before 1000 for no date too.
 view DateField(label: Str, date: Date?, on.enter: Date?) {
-  var typed = date
+  var typed = field_text(date)
 
   task follow_the_answer {
     restart on date
 
-    @typed = date
+    @typed = field_text(date)
   }
 
   <label>
     {label}
-    <input type="date" max="9999-12-31" value={edit @typed} on.input={on.enter(@typed)}/>
+    <input type="date" min="1000-01-01" max="9999-12-31" value={edit @typed} on.input={on.enter(Date.parse(@typed))}/>
   </label>
 }
 
