@@ -186,7 +186,13 @@ view DateField(label: Str, date: Date?, on.enter: Date?) {
 
   <label>
     {label}
-    <input type="date" min="1000-01-01" max="9999-12-31" value={edit @typed} on.input={on.enter(Date.parse(@typed))}/>
+    <input
+      type="date"
+      min="1000-01-01"
+      max="9999-12-31"
+      value={edit @typed}
+      on.input={on.enter(Date.parse(@typed))}
+    />
   </label>
 }
 
