@@ -1,6 +1,6 @@
 import test_tabs { BrowserTab, css, open_blank_tab, open_tab }
 import ../views/steps {
-  amend, answers_shown, ask_for_billboards, ask_for_web_ads, entered, quote_pier_coffee, rows,
+  amend, answers_shown, ask_for_billboards, ask_for_web_ads, entered, quote_the_year, rows,
 }
 
 // The point on the request's bar, or level with it, that's some days after its first day's start.
@@ -107,19 +107,14 @@ test "once a drag has begun, it can settle just a day from where it started" wit
   expect answers_shown(tab)[3] == "Sep 2 – Oct 1, 2027"
 }
 
-fn agree_a_fee(tab: BrowserTab) -> List<Text> {
-  quote_pier_coffee(tab)
-  tab.type("Agreed fee", "4000")
-  entered(tab)
-}
-
 test "a scroll that begins on the bar keeps the agreed fee" with test_tabs {
   set_time_limit(120s)
   tab = open_blank_tab()
   tab.add_touch_screen()
   tab.resize(390, 800)
   tab.visit("/")
-  request = agree_a_fee(tab)
+  quote_the_year(tab, client: "Pier Coffee", agreed_fee: "4000")
+  request = entered(tab)
   tab.scroll_by(css("html"), 0.0, tab.bounding_box(css(".request .bar")).y - 500.0)
 
   // The page moves under the finger, so each step is measured from where it is by then.
@@ -138,7 +133,8 @@ test "a scroll that begins on the bar keeps the agreed fee" with test_tabs {
 
 test "Escape during a drag brings back the agreed fee, for good" with test_tabs {
   tab = open_tab("/")
-  request = agree_a_fee(tab)
+  quote_the_year(tab, client: "Pier Coffee", agreed_fee: "4000")
+  request = entered(tab)
   hold_and_move(tab, 45.0)
   expect entered(tab)[3] == "Apr 29, 2027 – Apr 28, 2028" and tab.value("Agreed fee") == ""
   tab.press("escape")
@@ -179,7 +175,8 @@ test "a drag empties the agreed fee just if it's let go on other dates" with tes
   set_time_limit(120s)
   (is_amendment, ending) = (each(false, true), Ending.all[each(0..Ending.all.size)])
   tab = open_tab("/")
-  request = agree_a_fee(tab)
+  quote_the_year(tab, client: "Pier Coffee", agreed_fee: "4000")
+  request = entered(tab)
   if is_amendment {
     amend(tab, "Halden Outdoor")
     tab.type("Agreed fee", "$11,000")

@@ -1,5 +1,8 @@
 import test_tabs { BrowserTab, TabStorageArea, css, open_blank_tab, open_tab, wait }
-import ../views/steps { amend, answers_shown, ask_for_billboards, grant_to, remove_license }
+import ../views/steps {
+  amend, answer_up_to_dates, answers_shown, ask_for_billboards, grant_to, remove_license,
+  renew_license,
+}
 
 with test_tabs
 
@@ -182,10 +185,7 @@ fn make(tab: BrowserTab, change: Change) {
     :record => grant_to(tab, "Pier Coffee")
     :remove => remove_license(tab, "Terra Magazine")
     :undo => tab.click("Undo")
-    :renew => {
-      tab.click(css(".client", text: "Terra Magazine"))
-      tab.click("Renew")
-    }
+    :renew => renew_license(tab, "Terra Magazine")
   }
 }
 
@@ -222,10 +222,7 @@ test "a tab that couldn't save the samples still quotes, and sees what other tab
   tab = open_blank_tab()
   tab.set_storage_full(true)
   tab.visit("/")
-  for control in ["Advertising", "Billboards and transit", "Latin America", "Continue"] {
-    tab.click(control)
-  }
-
+  answer_up_to_dates(tab, "Billboards and transit", "Latin America")
   for control in ["1 month", "Continue", "Exclusive"] { tab.click(control) }
   expect tab.is_visible("Clear to license") and tab.has_text(css(".alert"), "couldn't save")
   tab.set_storage_full(false)

@@ -1,7 +1,7 @@
 import test_tabs { BrowserTab, css, open_tab, wait }
 import ./steps {
-  amend, answers_shown, ask_for_a_year, ask_for_billboards, choose_exclusivity, end_on, entered,
-  grant_to, open_amending, remove_license, rows, sums_shown, toggle_regions,
+  amend, answers_shown, ask_for_billboards, choose_exclusivity, end_on, entered, grant_to,
+  open_amending, quote_the_year, remove_license, rows, sums_shown, toggle_regions,
 }
 
 with test_tabs
@@ -49,8 +49,8 @@ test "more rights leave something to pay, and fewer something to refund" {
 }
 
 test "a discount carries over, but never takes the fee below $0" {
-  tab = ask_for_a_year()
-  tab.type("Agreed fee", "4000")
+  tab = open_tab("/")
+  quote_the_year(tab, agreed_fee: "4000")
   grant_to(tab, "Pier Coffee")
   amend(tab, "Pier Coffee")
   tab.type("Client's name", "Harbor Tea")
@@ -67,20 +67,19 @@ test "a discount carries over, but never takes the fee below $0" {
 
   choose_exclusivity(tab, "Non-exclusive")
   for control in ["Change use", "Editorial", "Up to 10,000 copies"] { tab.click(control) }
-  end_on(tab, "2027-03-31")
+  end_on(tab, "2027-04-14")
   expect tab.texts(css(".fee-line"))[0] == "Up to 10,000 copies base rate $180"
   expect sums_shown(tab)
     == ["Adjustment carried over −$180", "Fee $0", "Already agreed $4,000", "To refund $4,000"]
   tab.click(save_label)
   expect rows(tab).size == 7
   expect rows(tab)[2]
-    == "Harbor Tea Editorial Latin America Mar 1, 2027 Mar 31, 2027 Non-exclusive $0"
+    == "Harbor Tea Editorial Latin America Mar 15, 2027 Apr 14, 2027 Non-exclusive $0"
 }
 
 test "her request is set aside through amendments and reloads, until she cancels or saves" {
-  tab = ask_for_a_year()
-  tab.type("Agreed fee", "4000")
-  tab.type("Client's name", "Pier Coffee")
+  tab = open_tab("/")
+  quote_the_year(tab, client: "Pier Coffee", agreed_fee: "4000")
   (request, listed) = (entered(tab), rows(tab))
 
   amend(tab, "Terra Magazine")

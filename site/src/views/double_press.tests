@@ -1,5 +1,8 @@
 import test_tabs { BoundingBox, BrowserTab, css, open_tab, wait }
-import ./steps { amend, choose_exclusivity, entered, quote_pier_coffee, remove_license, rows }
+import ./steps {
+  amend, choose_exclusivity, entered, open_license, quote_the_year, remove_license, renew_license,
+  rows,
+}
 
 with test_tabs
 
@@ -14,7 +17,7 @@ test "a double-click saves an amendment, and doesn't record the quote that was s
   tab = open_tab("/")
   tab.set_frame_rate(20)
   tab.resize(1920, 1080)
-  quote_pier_coffee(tab, exclusivity: "Exclusive")
+  quote_the_year(tab, exclusivity: "Exclusive", client: "Pier Coffee")
   request = entered(tab)
   amend(tab, "Tidewater Bank")
   choose_exclusivity(tab, "Exclusive")
@@ -36,7 +39,7 @@ test "a double-click saves an amendment, and doesn't record the quote that was s
 test "a client can be granted the same non-exclusive rights twice, if she asks for each" {
   tab = open_tab("/")
   for _ in 0..2 {
-    quote_pier_coffee(tab)
+    quote_the_year(tab, client: "Pier Coffee")
     tab.click("Record as granted")
   }
 
@@ -60,7 +63,7 @@ table Change     | button: Str          | next: Str {
 }
 
 fn prepare(tab: BrowserTab, change: Change) {
-  quote_pier_coffee(tab)
+  quote_the_year(tab, client: "Pier Coffee")
   if change == :undo_amendment {
     amend(tab, "Terra Magazine")
     tab.type("Agreed fee", "900")
@@ -71,8 +74,8 @@ fn prepare(tab: BrowserTab, change: Change) {
   match change {
     :record | :same_terms | :undo_amendment => {}
     :amendment => choose_exclusivity(tab, "Exclusive")
-    :renewal | :removal => tab.click("Terra Magazine")
-    :undo_renewal => for control in ["Terra Magazine", "Renew"] { tab.click(control) }
+    :renewal | :removal => open_license(tab, "Terra Magazine")
+    :undo_renewal => renew_license(tab, "Terra Magazine")
     :undo_removal => remove_license(tab, "Terra Magazine")
     :try_again => {
       remove_license(tab, "Terra Magazine")

@@ -1,12 +1,14 @@
-import test_tabs { css, in_row, open_tab, wait }
-import ./steps { ask_for_billboards, end_on, grant_to, open_amending, remove_license, rows }
+import test_tabs { css, open_tab, wait }
+import ./steps {
+  ask_for_billboards, end_on, grant_to, open_amending, open_license, remove_license, rows,
+}
 
 with test_tabs
 
 test "the table lists each license by its start, with the fee that was quoted" {
   tab = ask_for_billboards("2027-09-01", "2027-09-30")
   grant_to(tab, "Pier Coffee")
-  expect tab.texts(css("tbody tr:has(.client)")) == [
+  expect rows(tab) == [
     "Halden Outdoor Advertising US & Canada Jan 1, 2027 Aug 31, 2027 Exclusive $9,360",
     "The Sunday Courier Editorial UK & Ireland Feb 1, 2027 Jul 31, 2027 Exclusive $1,260",
     "Tidewater Bank Advertising UK & Ireland, Mainland Europe Jun 1, 2027 Feb 29, 2028"
@@ -21,7 +23,7 @@ test "the table lists each license by its start, with the fee that was quoted" {
 
 test "a license's terms can be read again and copied" {
   tab = open_tab("/")
-  tab.click(css(".client", text: "Terra Magazine"))
+  open_license(tab, "Terra Magazine")
   expect tab.has_text(css("dialog"), "for 92 days, from June 1, 2028 through August 31, 2028")
   tab.click("Copy the terms")
   expect tab.copied()?.replace("\n", " ") == tab.texts(css("dialog .terms")).first()
@@ -93,7 +95,7 @@ test "a sample that's put back among newer samples opens its own terms" {
   tab.store(:local, "ledger", none)
   tab.store(:unsent, "ledger", none)
   tab.click("Undo")
-  tab.click(in_row("Jun 1, 2027", "Tidewater Bank"))
+  open_license(tab, "Tidewater Bank", from: "Jun 1, 2027")
   expect tab.has_text(css("dialog"), "from June 1, 2027")
 }
 
@@ -119,7 +121,7 @@ test "a license that's outside the chart still refuses a request" {
 
 test "Undo in one tab doesn't open a dialog in another" {
   (reader, other) = (open_tab("/"), open_tab("/"))
-  reader.click(css(".client", text: "Terra Magazine"))
+  open_license(reader, "Terra Magazine")
   remove_license(other, "Terra Magazine")
   other.click("Undo")
   expect reader.count(css("dialog")) == 0
@@ -130,7 +132,7 @@ test "a dialog stays open just until its license first leaves the list" {
   remove_license(tab, "Aster Airlines")
   with_it = tab.stored(:unsent, "ledger") else panic("nothing was saved")
   lists: List<Text> = [with_it, `{"licenses":[]}`, "damaged"]
-  tab.click(css(".client", text: "Terra Magazine"))
+  open_license(tab, "Terra Magazine")
   var has_left = false
   for list in [lists[each(0..3)], lists[each(0..3)]] {
     tab.store(:unsent, "ledger", list)
@@ -175,7 +177,7 @@ test "a removal's Undo keeps an amendment that the tab hadn't heard of" {
 test "a dialog's buttons are on one line, or in pairs on a phone" {
   set_time_limit(120s)
   tab = open_tab("/")
-  tab.click(css(".client", text: "Terra Magazine"))
+  open_license(tab, "Terra Magazine")
   for width in [340, 560, 561, 1280] {
     tab.resize(width, 700)
     tops = tab.bounding_boxes(css(".dialog-actions button")).map(box => box.y)

@@ -1,6 +1,6 @@
-import test_tabs { BrowserTab, css }
+import test_tabs { BrowserTab, css, open_tab }
 import ./steps {
-  answers_shown, ask_for_a_year, ask_for_billboards, choose_exclusivity, grant_to, rows, sums_shown,
+  answers_shown, ask_for_billboards, choose_exclusivity, grant_to, quote_the_year, rows, sums_shown,
   toggle_regions,
 }
 
@@ -93,7 +93,8 @@ test "a free start before the one that was asked for can be taken instead" {
 }
 
 test "an agreed fee is the fee in the lines, the terms, the copied quote and the record" {
-  tab = ask_for_a_year()
+  tab = open_tab("/")
+  quote_the_year(tab)
   expect sums_shown(tab) == ["Fee $4,680"]
   tab.type("Agreed fee", "4,680")
   expect sums_shown(tab) == ["Fee $4,680"]
@@ -112,12 +113,12 @@ test "an agreed fee is the fee in the lines, the terms, the copied quote and the
 
   grant_to(tab, "Pier Coffee")
   expect rows(tab)[2]
-    == "Pier Coffee Advertising Latin America Mar 1, 2027 Feb 29, 2028 Non-exclusive $4,000"
+    == "Pier Coffee Advertising Latin America Mar 15, 2027 Mar 14, 2028 Non-exclusive $4,000"
 }
 
 test "an agreed fee that isn't whole dollars is explained, and blocks copying and recording" {
-  tab = ask_for_a_year()
-  tab.type("Client's name", "Pier Coffee")
+  tab = open_tab("/")
+  quote_the_year(tab, client: "Pier Coffee")
   for typed in ["12.50", "-5", "abc", "10000000"] {
     tab.type("Agreed fee", typed)
     expect tab.is_visible("Give whole dollars from $0 to $9,999,999, or leave it empty.")
@@ -132,7 +133,8 @@ test "an agreed fee that isn't whole dollars is explained, and blocks copying an
 }
 
 test "an agreed fee outlasts a reload, a name and the same answer, but not a different one" {
-  tab = ask_for_a_year()
+  tab = open_tab("/")
+  quote_the_year(tab)
   tab.type("Agreed fee", "4000")
   tab.type("Client's name", "Pier Coffee")
   choose_exclusivity(tab, "Non-exclusive")
@@ -145,7 +147,8 @@ test "an agreed fee outlasts a reload, a name and the same answer, but not a dif
 }
 
 test "every other way of changing the request empties the agreed fee too" {
-  tab = ask_for_a_year()
+  tab = open_tab("/")
+  quote_the_year(tab)
   changes: List<List<Text>> = [
     ["Change use", "Editorial", "Up to 10,000 copies"],
     ["Change print run", "Up to 100,000 copies"],

@@ -1,23 +1,14 @@
 import json
-import test_tabs { BrowserTab, css, in_row, open_blank_tab, open_tab, wait }
+import test_tabs { BrowserTab, css, open_blank_tab, open_tab, wait }
 import ../rules/examples { exclusive, ledger_of, non_exclusive }
 import ./steps {
   amend, ask_for_billboards, ask_for_web_ads, end_on, entered, grant_to, open_amending,
-  remove_license, rows, toggle_regions,
+  open_license, quote_the_year, remove_license, renew_license, rows, toggle_regions,
 }
 
 with test_tabs
 
-// A client's licenses are told apart by a date in their row.
-fn open_license(tab: BrowserTab, client: Str, date: Str) { tab.click(in_row(date, client)) }
-
-fn click_renew(tab: BrowserTab, client: Str, date: Str) {
-  open_license(tab, client, date)
-  tab.click("Renew")
-  expect tab.count(css("dialog")) == 0
-}
-
-fn renew_terra(tab: BrowserTab) { click_renew(tab, "Terra Magazine", "Jun 1, 2028") }
+fn renew_terra(tab: BrowserTab) { renew_license(tab, "Terra Magazine", from: "Jun 1, 2028") }
 
 test "one click adds the same again, in every tab, and Undo takes it out" {
   (tab, other) = (open_tab("/"), open_tab("/"))
@@ -26,7 +17,7 @@ test "one click adds the same again, in every tab, and Undo takes it out" {
   expect tab.is_visible("Renewed Terra Magazine for Sep 1 – Nov 30, 2028, at $1,050.")
   added = "Terra Magazine Editorial Mainland Europe Sep 1, 2028 Nov 30, 2028 Exclusive $1,050"
   expect rows(tab) == samples + [added] and rows(other) == rows(tab)
-  open_license(other, "Terra Magazine", "Sep 1, 2028")
+  open_license(other, "Terra Magazine", from: "Sep 1, 2028")
   expect other.has_text(css("dialog"), "in a print run of up to 1 million copies")
 
   tab.click("Undo")
@@ -36,11 +27,11 @@ test "one click adds the same again, in every tab, and Undo takes it out" {
 test "a license is renewed only once, but its renewal can be renewed" {
   tab = open_tab("/")
   samples = rows(tab)
-  for _ in 0..2 { click_renew(tab, "Tidewater Bank", "Jun 1, 2027") }
+  for _ in 0..2 { renew_license(tab, "Tidewater Bank", from: "Jun 1, 2027") }
   expect tab.is_visible("Tidewater Bank is already renewed for Mar 1 – Nov 30, 2028.")
   expect rows(tab).size == 7
 
-  click_renew(tab, "Tidewater Bank", "Mar 1, 2028")
+  renew_license(tab, "Tidewater Bank", from: "Mar 1, 2028")
   if each(false, true) { tab.reload() }
   held = "Tidewater Bank Advertising UK & Ireland, Mainland Europe"
   expect rows(tab).size == 8
@@ -53,13 +44,12 @@ test "a license is renewed only once, but its renewal can be renewed" {
 // Renews Tidewater Bank, amends the renewal, and renews the first license again.
 fn renew_again_after(make_change: fn(BrowserTab)) -> BrowserTab {
   tab = open_tab("/")
-  click_renew(tab, "Tidewater Bank", "Jun 1, 2027")
-  open_license(tab, "Tidewater Bank", "Mar 1, 2028")
-  tab.click("Amend")
+  renew_license(tab, "Tidewater Bank", from: "Jun 1, 2027")
+  amend(tab, "Tidewater Bank", from: "Mar 1, 2028")
   make_change(tab)
   tab.click("Save the amendment")
   wait(15s)  // Earlier messages go.
-  click_renew(tab, "Tidewater Bank", "Jun 1, 2027")
+  renew_license(tab, "Tidewater Bank", from: "Jun 1, 2027")
   tab
 }
 
@@ -86,18 +76,11 @@ test "another placement is another sale" {
   expect tab.is_visible("Renewed Tidewater Bank for Mar 1 – Nov 30, 2028, at $2,592.")
 }
 
-fn ask_at_an_agreed_fee() -> BrowserTab {
-  tab = ask_for_billboards("2027-03-15", "2028-03-14")
-  toggle_regions(tab, ["US & Canada", "Latin America"])
-  tab.type("Agreed fee", "$4,000")
-  tab.type("Client's name", "Pier Coffee")
-  tab
-}
-
 test "a renewal keeps the fee that was agreed" {
-  tab = ask_at_an_agreed_fee()
+  tab = open_tab("/")
+  quote_the_year(tab, client: "Pier Coffee", agreed_fee: "$4,000")
   tab.click("Record as granted")
-  click_renew(tab, "Pier Coffee", "Mar 15, 2027")
+  renew_license(tab, "Pier Coffee", from: "Mar 15, 2027")
   expect rows(tab)
     .has("Pier Coffee Advertising Latin America Mar 15, 2028 Mar 14, 2029 Non-exclusive $4,000")
 }
@@ -105,8 +88,7 @@ test "a renewal keeps the fee that was agreed" {
 fn renew_web_ads(first: Str, last: Str) -> BrowserTab {
   tab = ask_for_web_ads(first, last)
   grant_to(tab, "Pier Coffee")
-  tab.click(css(".client", text: "Pier Coffee"))
-  tab.click("Renew")
+  renew_license(tab, "Pier Coffee")
   tab
 }
 
@@ -131,7 +113,7 @@ test "a name that's spelled another way is the same client, and is saved as she 
   grant_to(ask_for_web_ads("2027-04-01", "2027-04-30"), april)
   grant_to(ask_for_web_ads("2027-05-01", "2027-05-31"), may)
   tab = open_tab("/")
-  click_renew(tab, april, "Apr 1, 2027")
+  renew_license(tab, april, from: "Apr 1, 2027")
   expect rows(tab).size == if is_one_client { 8 } else { 9 }
   expect tab.is_visible("{april} is already renewed for May 1 – May 31, 2027.") == is_one_client
   saved = tab.stored(:unsent, "ledger") else panic("nothing was saved")
@@ -147,7 +129,8 @@ test "a renewal that would end after the year 9999 isn't added" {
 }
 
 test "renewing neither uses nor changes her request, or an unfinished amendment" {
-  tab = ask_at_an_agreed_fee()
+  tab = open_tab("/")
+  quote_the_year(tab, client: "Pier Coffee", agreed_fee: "$4,000")
   request = entered(tab)
   renew_terra(tab)
   expect entered(tab) == request
@@ -155,7 +138,7 @@ test "renewing neither uses nor changes her request, or an unfinished amendment"
   amend(tab, "Aster Airlines")
   toggle_regions(tab, ["Latin America"])
   amendment = entered(tab)
-  click_renew(tab, "Aster Airlines", "Jan 1, 2028")
+  renew_license(tab, "Aster Airlines", from: "Jan 1, 2028")
   expect rows(tab).has(
     "Aster Airlines Advertising US & Canada, Asia-Pacific Jul 1, 2028 Dec 31, 2028 Exclusive $2,700"
   )
@@ -168,7 +151,7 @@ test "a renewal that would clash isn't added, and each clash is named" {
   tab = ask_for_billboards("2027-09-01", "2027-09-30")
   grant_to(tab, "Halden Outdoor")
   before = rows(tab)
-  click_renew(tab, "Halden Outdoor", "Jan 1, 2027")
+  renew_license(tab, "Halden Outdoor", from: "Jan 1, 2027")
   wait(9s)
   expect rows(tab) == before
   expect tab.is_visible(
@@ -187,7 +170,7 @@ test "a message with a long name and many clashes fits on a phone" {
   open_blank_tab().store(:local, "ledger", json.encode(ledger))
   tab = open_tab("/")
   tab.resize(340, 700)
-  click_renew(tab, name, "Jun 1, 2027")
+  renew_license(tab, name, from: "Jun 1, 2027")
   expect tab.has_text(css(".toast"), "and 39 (Jul 1 – Jul 31, 2027).")
   expect tab.bounding_box(css(".toast")).y > 0.0 and not tab.overflows_horizontally(css(".toast"))
 }
@@ -242,18 +225,18 @@ test "whatever a tab hasn't heard of that stops a renewal, it changes nothing an
 }
 
 test "each Undo takes out its own renewal, and leaves a later one and her answers" {
-  tab = ask_at_an_agreed_fee()
+  tab = open_tab("/")
+  quote_the_year(tab, client: "Pier Coffee", agreed_fee: "$4,000")
   (samples, request) = (rows(tab), entered(tab))
   renew_terra(tab)
-  click_renew(open_tab("/"), "Terra Magazine", "Sep 1, 2028")
+  renew_license(open_tab("/"), "Terra Magazine", from: "Sep 1, 2028")
   tab.click("Undo")
   later = "Terra Magazine Editorial Mainland Europe Dec 1, 2028 Feb 28, 2029 Exclusive $1,050"
   expect rows(tab) == samples + [later] and entered(tab) == request
 }
 
 fn amend_the_renewal(tab: BrowserTab) {
-  open_license(tab, "Terra Magazine", "Sep 1, 2028")
-  tab.click("Amend")
+  amend(tab, "Terra Magazine", from: "Sep 1, 2028")
   tab.type("Agreed fee", "$900")
 }
 
@@ -296,10 +279,7 @@ test "whatever stops an Undo, it changes nothing, says why, and works once that'
       amend_the_renewal(other)
       other.click("Save the amendment")
     }
-    :removed => {
-      open_license(other, "Terra Magazine", "Sep 1, 2028")
-      other.click("Remove")
-    }
+    :removed => remove_license(other, "Terra Magazine", from: "Sep 1, 2028")
     :damage => other.store(:unsent, "ledger", "damaged")
     :full_storage => tab.set_storage_full(true)
   })
