@@ -1,4 +1,5 @@
-import test_tabs { BrowserTab, css, open_tab, wait }
+import test_tabs { css, open_tab, wait }
+import ./obstacles { clear_obstacle, each_obstacle, unheard_by }
 import ./steps {
   amend, answers_shown, ask_for_billboards, choose_exclusivity, end_on, entered, grant_to,
   open_amending, quote_the_year, remove_license, rows, sums_shown, toggle_regions,
@@ -143,32 +144,6 @@ test "an offered last day says when it's already past" {
   expect tab.is_visible("It would fit through Dec 31, 2027, which is already past") == is_past
 }
 
-type Obstacle = changed | removed | clash | damage | full_storage
-
-// Another tab, or the browser, gets in the way of Halden's holding the US & Canada on `day`.
-fn raise(obstacle: Obstacle, tab: BrowserTab, day: Str) {
-  halden = tab.texts(css(".client"))[0]
-  match obstacle {
-    :changed => {
-      other = open_amending(halden)
-      other.type("Agreed fee", "1")
-      other.click(save_label)
-    }
-    :removed => remove_license(open_tab("/"), halden)
-    :clash => grant_to(ask_for_billboards(day, day), halden)
-    :damage => tab.store(:unsent, "ledger", "damaged")
-    :full_storage => tab.set_storage_full(true)
-  }
-}
-
-table reason_given(obstacle: Obstacle) -> Str {
-  :changed      => "the license has changed"
-  :removed      => "the license has been removed"
-  :clash        => "another license now clashes with those terms"
-  :damage       => "your saved licenses couldn't be read"
-  :full_storage => "this browser couldn't save your licenses"
-}
-
 test "a license that another tab has changed or removed can't be saved over, or brought back" {
   (first, second) = (open_amending("Tidewater Bank"), open_amending("Tidewater Bank"))
   toggle_regions(second, ["Mainland Europe"])
@@ -196,20 +171,14 @@ test "whatever a tab hasn't heard of, its save changes nothing, says why and kee
   tab.type("Agreed fee", "11000")
   (answers, before) = (entered(tab), tab.stored(:unsent, "ledger"))
 
-  obstacle = Obstacle.all[each(0..5)]
-  raise(obstacle, tab, "2027-12-31")
+  obstacle = each_obstacle()
+  unheard_by(tab, () => obstacle.raise(tab, "Halden Outdoor", clash_day: "2027-12-31"))
   after = tab.stored(:unsent, "ledger")
-  if after != before {
-    tab.store(:unsent, "ledger", before)
-    tab.store(:unsent, "ledger", after, is_heard: false)
-  }
-
   tab.click(save_label)
-  expect tab.is_visible("Nothing was changed, since {reason_given(obstacle)}.")
+  expect tab.is_visible("Nothing was changed, since {obstacle.reason}.")
   expect tab.stored(:unsent, "ledger") == after
 
-  tab.set_storage_full(false)
-  tab.store(:unsent, "ledger", before)
+  clear_obstacle(tab, before)
   expect entered(tab) == answers
   tab.click(save_label)
   expect rows(tab)[0].ends_with("Dec 31, 2027 Exclusive $11,000") and rows(tab).size == 5
@@ -239,18 +208,17 @@ test "whatever stops an Undo, it says why, and restores the name, terms and fee 
   tab.click(save_label)
   amended = tab.stored(:unsent, "ledger")
 
-  obstacle = Obstacle.all[each(0..5)]
-  raise(obstacle, tab, "2027-08-31")
+  obstacle = each_obstacle()
+  obstacle.raise(tab, "Halden Outdoor Group")
   obstructed = tab.stored(:unsent, "ledger")
   tab.click("Undo")
   wait(10m)
   expect tab.is_visible(
-    "The amendment for Halden Outdoor Group can't be undone, since {reason_given(obstacle)}."
+    "The amendment for Halden Outdoor Group can't be undone, since {obstacle.reason}."
   )
   expect tab.stored(:unsent, "ledger") == obstructed
 
-  tab.set_storage_full(false)
-  tab.store(:unsent, "ledger", amended)
+  clear_obstacle(tab, amended)
   tab.click("Try again")
   expect rows(tab) == listed and not tab.is_visible("Try again")
 }

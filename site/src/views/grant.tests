@@ -1,4 +1,5 @@
 import test_tabs { BrowserTab, css, open_blank_tab, open_tab, role, wait }
+import ./obstacles { unheard_by }
 import ./steps { answers_shown, ask_for_billboards, grant_to, remove_license }
 
 with test_tabs
@@ -40,11 +41,8 @@ test "a grant in one tab turns another tab's quote into a refusal" {
 test "a tab that hasn't heard of a grant still can't grant the same rights" {
   tab = ask_for_september()
   remove_license(tab, "Terra Magazine")
-  before = tab.stored(:unsent, "ledger")
-  grant_to(ask_for_september(), "Pier Coffee")
+  unheard_by(tab, () => grant_to(ask_for_september(), "Pier Coffee"))
   after = tab.stored(:unsent, "ledger")
-  tab.store(:unsent, "ledger", before)
-  tab.store(:unsent, "ledger", after, is_heard: false)
 
   grant_to(tab, "Harbor Tea")
   expect tab.is_visible("Another tab has just granted rights that clash with these.")

@@ -1,4 +1,5 @@
 import test_tabs { css, open_tab, wait }
+import ./obstacles { clear_obstacle, each_obstacle, unheard_by }
 import ./steps {
   ask_for_billboards, end_on, grant_to, open_amending, open_license, remove_license, rows,
 }
@@ -54,24 +55,20 @@ test "an Undo that can't be saved doesn't lose the license" {
   expect tab.is_visible("Try again")
 }
 
-type Obstacle = clash | damage | full_storage
-
 test "whatever stops an Undo, the license can be put back once that's gone" {
-  obstacle = Obstacle.all[each(0..3)]
   tab = ask_for_billboards("2027-08-01", "2027-08-30")
   rows_at_first = tab.texts(css("tbody tr"))
   remove_license(tab, "Halden Outdoor")
   without_it = tab.stored(:unsent, "ledger")
-  match obstacle {
-    :clash => grant_to(tab, "Pier Coffee")
-    :damage => tab.store(:unsent, "ledger", "damaged")
-    :full_storage => tab.set_storage_full(true)
-  }
 
+  obstacle = each_obstacle(except: [:changed, :removed])
+  obstacle.raise(tab, "Halden Outdoor")
   for control in ["Undo", "Try again"] { tab.click(control) }
   wait(10m)
-  tab.set_storage_full(false)
-  tab.store(:unsent, "ledger", without_it)
+  reason = if obstacle == :clash { "a newer license clashes with it" } else { obstacle.reason }
+  expect tab.is_visible("Halden Outdoor can't be put back, since {reason}.")
+
+  clear_obstacle(tab, without_it)
   tab.click("Try again")
   expect tab.texts(css("tbody tr")) == rows_at_first and not tab.is_visible("Try again")
 }
@@ -134,7 +131,7 @@ test "a dialog stays open just until its license first leaves the list" {
   lists: List<Text> = [with_it, `{"licenses":[]}`, "damaged"]
   open_license(tab, "Terra Magazine")
   var has_left = false
-  for list in [lists[each(0..3)], lists[each(0..3)]] {
+  for list in [each(lists), each(lists)] {
     tab.store(:unsent, "ledger", list)
     has_left = has_left or list != with_it
     expect (tab.count(css("dialog")) == 0) == has_left
@@ -159,19 +156,16 @@ test "a removal's Undo doesn't list a license twice if it has come back and been
 }
 
 test "a removal's Undo keeps an amendment that the tab hadn't heard of" {
-  tab = open_amending("Halden Outdoor")
-  remove_license(tab, "Terra Magazine")
-  before = tab.stored(:unsent, "ledger")
-  end_on(tab, "2027-12-31")
-  tab.click("Save the amendment")
-  (after, listed) = (tab.stored(:unsent, "ledger"), rows(tab))
+  (tab, other) = (open_tab("/"), open_amending("Halden Outdoor"))
+  remove_license(other, "Terra Magazine")
+  end_on(other, "2027-12-31")
+  unheard_by(tab, () => other.click("Save the amendment"))
 
-  other = open_tab("/")
-  other.store(:unsent, "ledger", before)
-  other.store(:unsent, "ledger", after, is_heard: false)
-  remove_license(other, "Halden Outdoor")
-  other.click("Undo")
-  expect rows(other) == listed
+  listed = rows(other)
+  expect rows(tab) != listed
+  remove_license(tab, "Halden Outdoor")
+  tab.click("Undo")
+  expect rows(tab) == listed
 }
 
 test "a dialog's buttons are on one line, or in pairs on a phone" {

@@ -1,6 +1,7 @@
 import json
 import test_tabs { BrowserTab, css, open_blank_tab, open_tab, wait }
 import ../rules/examples { exclusive, ledger_of, non_exclusive }
+import ./obstacles { clear_obstacle, each_obstacle, unheard_by }
 import ./steps {
   amend, ask_for_billboards, ask_for_web_ads, end_on, entered, grant_to, open_amending,
   open_license, quote_the_year, remove_license, renew_license, rows, toggle_regions,
@@ -175,16 +176,6 @@ test "a message with a long name and many clashes fits on a phone" {
   expect tab.bounding_box(css(".toast")).y > 0.0 and not tab.overflows_horizontally(css(".toast"))
 }
 
-// Takes steps elsewhere, and leaves the tab showing the list as it was before them.
-fn unheard_by(tab: BrowserTab, take_steps: fn()) {
-  before = tab.stored(:unsent, "ledger")
-  take_steps()
-  after = tab.stored(:unsent, "ledger")
-  if after == before { return }
-  tab.store(:unsent, "ledger", before)
-  tab.store(:unsent, "ledger", after, is_heard: false)
-}
-
 test "a renewal follows the saved license, even if the tab hasn't heard that it was amended" {
   tab = open_tab("/")
   remove_license(tab, "Aster Airlines")
@@ -201,27 +192,33 @@ test "a renewal follows the saved license, even if the tab hasn't heard that it 
   expect tab.count(css(".client", text: "Terra Media")) == 2
 }
 
-table Obstacle | message: Str {
-  renewed      | "Terra Magazine is already renewed for Sep 1 – Nov 30, 2028."
-  removed      | "Terra Magazine can't be renewed, since the license has been removed."
-  damage       | "Nothing was changed, since your saved licenses couldn't be read."
-  full_storage | "Nothing was changed, since this browser couldn't save your licenses."
-}
-
-test "whatever a tab hasn't heard of that stops a renewal, it changes nothing and says why" {
-  (tab, other) = (open_tab("/"), open_tab("/"))
+fn expect_renewal_stopped(message: Str, get_in_the_way: fn(BrowserTab)) {
+  tab = open_tab("/")
   remove_license(tab, "Aster Airlines")
-  obstacle = Obstacle.all[each(0..4)]
-  unheard_by(tab, () => match obstacle {
-    :renewed => renew_terra(other)
-    :removed => remove_license(other, "Terra Magazine")
-    :damage => other.store(:unsent, "ledger", "damaged")
-    :full_storage => tab.set_storage_full(true)
-  })
+  unheard_by(tab, () => get_in_the_way(tab))
 
   saved = tab.stored(:unsent, "ledger")
   renew_terra(tab)
-  expect tab.is_visible(obstacle.message) and tab.stored(:unsent, "ledger") == saved
+  expect tab.is_visible(message) and tab.stored(:unsent, "ledger") == saved
+}
+
+test "a license isn't renewed again by a tab that hasn't heard of its renewal" {
+  message = "Terra Magazine is already renewed for Sep 1 – Nov 30, 2028."
+  expect_renewal_stopped(message, _ => renew_terra(open_tab("/")))
+}
+
+test "whatever else a tab hasn't heard of that stops a renewal, it changes nothing and says why" {
+  obstacle = each_obstacle(except: [:changed, :clash])
+  outcome = if obstacle == :removed {
+    "Terra Magazine can't be renewed"
+  } else {
+    "Nothing was changed"
+  }
+
+  expect_renewal_stopped(
+    "{outcome}, since {obstacle.reason}.",
+    it => obstacle.raise(it, "Terra Magazine"),
+  )
 }
 
 test "each Undo takes out its own renewal, and leaves a later one and her answers" {
@@ -260,37 +257,20 @@ test "Undo keeps an unfinished amendment of the renewal, and says that it can't 
   expect tab.has_text(css(".alert"), "can't be saved, since the license has been removed.")
 }
 
-table UndoObstacle | reason: Str {
-  amended          | "the license has changed"
-  removed          | "the license has been removed"
-  damage           | "your saved licenses couldn't be read"
-  full_storage     | "this browser couldn't save your licenses"
-}
-
 test "whatever stops an Undo, it changes nothing, says why, and works once that's gone" {
-  (tab, other) = (open_tab("/"), open_tab("/"))
+  tab = open_tab("/")
   samples = rows(tab)
   renew_terra(tab)
   renewed = tab.stored(:unsent, "ledger")
 
-  obstacle = UndoObstacle.all[each(0..4)]
-  unheard_by(tab, () => match obstacle {
-    :amended => {
-      amend_the_renewal(other)
-      other.click("Save the amendment")
-    }
-    :removed => remove_license(other, "Terra Magazine", from: "Sep 1, 2028")
-    :damage => other.store(:unsent, "ledger", "damaged")
-    :full_storage => tab.set_storage_full(true)
-  })
-
+  obstacle = each_obstacle(except: [:clash])
+  unheard_by(tab, () => obstacle.raise(tab, "Terra Magazine", from: "Sep 1, 2028"))
   obstructed = tab.stored(:unsent, "ledger")
   tab.click("Undo")
   expect tab.is_visible("The renewal for Terra Magazine can't be undone, since {obstacle.reason}.")
   expect tab.stored(:unsent, "ledger") == obstructed
 
-  tab.set_storage_full(false)
-  tab.store(:unsent, "ledger", renewed)
+  clear_obstacle(tab, renewed)
   tab.click("Try again")
   expect rows(tab) == samples and not tab.is_visible("Try again")
 }
