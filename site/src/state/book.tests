@@ -1,4 +1,4 @@
-import test_tabs { BrowserTab, TabStorageArea, css, open_blank_tab, open_tab, wait }
+import test_tabs { BrowserTab, TabStorageArea, css, open_blank_tab, open_tab, role, wait }
 import ../views/steps {
   amend, answer_up_to_dates, answers_shown, ask_for_billboards, grant_to, remove_license,
   renew_license,
@@ -29,6 +29,14 @@ test "rights that she has sold aren't quoted again while her licenses can't be r
   tab = ask_over_damage()
   expect tab.texts(css("#verdict")) == ["Can't be checked"]
   expect tab.count(css("#outcome button")) == 0
+}
+
+test "licenses that can't be read are left alone, and she's warned" {
+  tab = open_blank_tab()
+  tab.store(:local, "ledger", "damaged")
+  tab.visit("/")
+  expect tab.has_text(role(:alert), "couldn't be read")
+  expect tab.stored(:local, "ledger") == "damaged"
 }
 
 test "no damage leaves a verdict, a chart or a list, whenever it comes, and her answers stay" {
@@ -136,6 +144,20 @@ test "a new list doesn't replace one that another tab began while she was being 
   expect slow.texts(css(".client")) == ["Pier Coffee"]
 }
 
+test "a license that can't be saved isn't recorded, and she's warned and keeps her answers" {
+  tab = ask_for_billboards("2027-09-01", "2027-09-30", exclusivity: "Exclusive")
+  tab.set_storage_full(true)
+  grant_to(tab, "Pier Coffee")
+  expect tab.has_text(css(".alert"), "couldn't save your licenses")
+  expect tab.count(css(".license")) == 6
+  expect answers_shown(tab).size == 5 and tab.value("Client's name") == "Pier Coffee"
+
+  tab.set_storage_full(false)
+  tab.click("Record as granted")
+  tab.reload()
+  expect tab.count(css(".license")) == 7
+}
+
 fn tab_whose_save_failed() -> BrowserTab {
   tab = ask_for_billboards("2027-09-01", "2027-09-30")
   tab.set_storage_full(true)
@@ -216,6 +238,15 @@ test "every tab lists just what's saved, whichever change fails and whoever save
   expect tab.count(css(".alert")) == 0
   tab.reload()
   expect clients(tab) == listed.sorted()
+}
+
+test "the samples keep their dates as the months go by" {
+  open_tab("/").close()
+  wait(24h * 45)
+  tab = open_tab("/")
+  expect tab.texts(css(".advertising .caption"))[0]
+    == "Halden Outdoor US & Canada · Jan 1 – Aug 31, 2027"
+  expect tab.texts(css(".advertising .note")) == ["Exclusive now, with 139 days to run"]
 }
 
 test "a tab that couldn't save the samples still quotes, and sees what other tabs record" {

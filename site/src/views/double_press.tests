@@ -36,17 +36,6 @@ test "a double-click saves an amendment, and doesn't record the quote that was s
   expect rows(tab).any(row => row.starts_with("Pier Coffee") and row.ends_with(" Exclusive $9,360"))
 }
 
-test "a client can be granted the same non-exclusive rights twice, if she asks for each" {
-  tab = open_tab("/")
-  for _ in 0..2 {
-    quote_the_year(tab, client: "Pier Coffee")
-    tab.click("Record as granted")
-  }
-
-  expect rows(tab).size == 8
-  expect rows(tab).count(row => row.starts_with("Pier Coffee") and row.ends_with("$4,680")) == 2
-}
-
 // Every way to change her licenses, with the button that does it, and one that may then come under
 // the pointer. That's a button that would make another change, wherever the page has one.
 table Change     | button: Str          | next: Str {

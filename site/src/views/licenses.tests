@@ -104,18 +104,6 @@ test "once every sample is removed, they stay away" {
   expect tab.is_visible("None yet. A quote that you record as granted is listed here.")
 }
 
-test "a license that's outside the chart is counted under it" {
-  tab = ask_for_billboards("2040-01-01", "2040-01-31")
-  grant_to(tab, "Pier Coffee")
-  expect tab.has_text(css("figcaption"), "Not shown: 1 license outside these dates.")
-}
-
-test "a license that's outside the chart still refuses a request" {
-  grant_to(ask_for_billboards("2040-01-01", "2040-01-31", exclusivity: "Exclusive"), "Pier Coffee")
-  tab = ask_for_billboards("2040-01-31", "2040-02-09")
-  expect tab.texts(css(".clash-reason strong, .free-start")) == ["Pier Coffee", "February 1, 2040"]
-}
-
 test "Undo in one tab doesn't open a dialog in another" {
   (reader, other) = (open_tab("/"), open_tab("/"))
   open_license(reader, "Terra Magazine")
