@@ -182,8 +182,8 @@ fn play(rounds: [Round]) {
 
 fn any_wish(edit dice: random.Rng) -> Wish {
   Wish {
-    purpose: Purpose.all[dice.below(3)],
-    reach: Reach.all[dice.below(3)],
+    purpose: Purpose.all[dice.below(Purpose.all.size)],
+    reach: Reach.all[dice.below(Reach.all.size)],
     length: 2 + dice.below(2),
     is_shared: dice.below(2) == 0,
   }
@@ -197,7 +197,7 @@ test "two tabs agree with a plain model" {
     is_in_second_tab: dice.below(2) == 0,
     wish: any_wish(edit dice),
     first: 1 + dice.below(5),
-    reaction: Reaction.all[dice.below(4)],
+    reaction: Reaction.all[dice.below(Reaction.all.size)],
   }))
 }
 
@@ -209,7 +209,7 @@ test "they agree on each reaction to a refusal that comes after a change of bran
     round,
     Round { ..round, is_in_second_tab: false, reaction: :take_later },
     Round { ..round, wish: Wish { ..wish, purpose: :newsletter } },
-    Round { ..round, first: 5, reaction: Reaction.all[each(0..4)] },
+    Round { ..round, first: 5, reaction: each(Reaction.all) },
   ])
 }
 
@@ -295,7 +295,7 @@ test "amendments in two tabs agree with a plain model" {
       license: dice.below(3),
       request: Request { wish: any_wish(edit dice), first: 1 + dice.below(8) },
       agreed: if dice.below(3) == 0 { dice.below(3) * 500 } else { none },
-      ending: if dice.below(2) == 0 { :save } else { Ending.all[dice.below(3)] },
+      ending: if dice.below(2) == 0 { :save } else { Ending.all[dice.below(Ending.all.size)] },
     }
 
     haggle(tabs[dice.below(2)], round, edit books)

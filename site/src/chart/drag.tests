@@ -173,7 +173,7 @@ fn wander(tab: BrowserTab, ending: Ending) {
 
 test "a drag empties the agreed fee just if it's let go on other dates" with test_tabs {
   set_time_limit(120s)
-  (is_amendment, ending) = (each(false, true), Ending.all[each(0..Ending.all.size)])
+  (is_amendment, ending) = (each(false, true), each(Ending.all))
   tab = open_tab("/")
   quote_the_year(tab, client: "Pier Coffee", agreed_fee: "4000")
   request = entered(tab)

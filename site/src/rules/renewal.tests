@@ -62,7 +62,7 @@ test "another client, use, placement, region or day is another sale" {
     own(Rights { ..july, territory: [:asia] }),
     own(non_exclusive("2027-08-01", "2027-08-31")),
   ]
-  expect refusal_beside([others[each(0..5)]]) is none
+  expect refusal_beside([each(others)]) is none
 }
 
 test "a renewal that the client holds in part is refused, and names each such license" {

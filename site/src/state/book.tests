@@ -41,7 +41,7 @@ test "licenses that can't be read are left alone, and she's warned" {
 
 test "no damage leaves a verdict, a chart or a list, whenever it comes, and her answers stay" {
   tab = ask_for_billboards(each("2027-08-01", "2027-09-01"), "2027-09-30")
-  tab.store(areas[each(0, 1)], "ledger", each("", "null", `{}`, `{"licenses":[{"id":"a"}]}`))
+  tab.store(each(areas), "ledger", each("", "null", `{}`, `{"licenses":[{"id":"a"}]}`))
   if each(false, true) { tab.reload() }
   expect tab.texts(css("#verdict, .total, .headline, .bar, .client")) == ["Can't be checked"]
   expect answers_shown(tab).size == 5
@@ -114,7 +114,7 @@ test "a new list can be started even if the last one that could be read was empt
 
 test "each yes starts an empty list and keeps the old text, or else says that it couldn't" {
   tab = open_tab("/")
-  (area, is_reloaded, is_full_at_first) = (areas[each(0, 1)], each(false, true), each(false, true))
+  (area, is_reloaded, is_full_at_first) = (each(areas), each(false, true), each(false, true))
   for damage in ["first", "second", "third"] {
     tab.store(area, "ledger", damage)
     if is_reloaded { tab.reload() }
@@ -214,7 +214,7 @@ fn make(tab: BrowserTab, change: Change) {
 fn clients(tab: BrowserTab) -> List<Text> { tab.texts(css(".client")).sorted() }
 
 test "every tab lists just what's saved, whichever change fails and whoever saves next" {
-  change = Change.all[each(0..4)]
+  change = each(Change.all)
   tab = ask_for_billboards("2027-09-01", "2027-09-30")
   other = ask_for_billboards("2027-10-01", "2027-10-31")
   if change == :undo { remove_license(tab, "Terra Magazine") }
@@ -278,7 +278,7 @@ test "a license that's just been recorded outlasts a crash" {
 test "every kind of change outlasts a crash" {
   tab = ask_for_billboards("2027-09-01", "2027-09-30")
   if each(false, true) { remove_license(open_tab("/"), "Aster Airlines") }
-  change = Change.all[each(0..4)]
+  change = each(Change.all)
   if change == :undo { remove_license(tab, "Terra Magazine") }
   count = clients(tab).size
   crash_after(tab, () => make(tab, change))

@@ -102,7 +102,7 @@ fn scroll_to_height(tab: BrowserTab, button: Str, y: F64) {
 
 test "once a press has changed her licenses, its second half does nothing, wherever it lands" {
   set_time_limit(120s)
-  (change, is_touch) = (Change.all[each(0..Change.all.size)], each(false, true))
+  (change, is_touch) = (each(Change.all), each(false, true))
   tab = open_tab("/")
   tab.set_frame_rate(10)
   tab.resize(420, 600)  // At this width, all of these buttons line up.
