@@ -56,6 +56,25 @@ test "the arrow keys move it by a day or a week, and the date fields follow" wit
   expect (tab.value("First day"), tab.value("Last day")) == ("2027-08-25", "2027-09-03")
 }
 
+test "the up and down arrows move it too, but no arrow does with Ctrl" with test_tabs {
+  tab = open_tab("/")
+  quote_the_year(tab, agreed_fee: "4000")
+  request = entered(tab)
+  tab.press_in(css(".request .bar"), "ctrl+right")
+  expect entered(tab) == request
+  tab.press("up")
+  expect answers_shown(tab)[3] == "Mar 16, 2027 – Mar 15, 2028" and tab.value("Agreed fee") == ""
+  tab.press("shift+down")
+  expect answers_shown(tab)[3] == "Mar 9, 2027 – Mar 8, 2028"
+}
+
+test "the right arrow changes nothing at the end of the calendar" with test_tabs {
+  tab = ask_for_web_ads("9999-12-01", "9999-12-31")
+  tab.type("Agreed fee", "500")
+  tab.press_in(css(".request .bar"), "right")
+  expect answers_shown(tab)[3] == "Dec 1 – Dec 31, 9999" and tab.value("Agreed fee") == "500"
+}
+
 test "the left arrow stops at January 1, 1000" with test_tabs {
   tab = ask_for_web_ads("1000-01-01", "1000-02-01")
   tab.press_in(css(".request .bar"), "left")

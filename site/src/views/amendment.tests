@@ -78,6 +78,21 @@ test "a discount carries over, but never takes the fee below $0" {
     == "Harbor Tea Editorial Latin America Mar 15, 2027 Apr 14, 2027 Non-exclusive $0"
 }
 
+test "an amendment that takes the fee to $0 uses up the rest of a discount" {
+  tab = open_tab("/")
+  quote_the_year(tab, agreed_fee: "$1,000")
+  grant_to(tab, "Pier Coffee")
+  amend(tab, "Pier Coffee")
+  for control in ["Change placement", "Web and social media"] { tab.click(control) }
+  expect sums_shown(tab)[1..] == ["Fee $0", "Already agreed $1,000", "To refund $1,000"]
+  tab.click(save_label)
+
+  amend(tab, "Pier Coffee")
+  for control in ["Change placement", "Billboards and transit"] { tab.click(control) }
+  expect sums_shown(tab)
+    == ["Adjustment carried over −$1,350", "Fee $3,330", "Already agreed $0", "To pay $3,330"]
+}
+
 test "her request is set aside through amendments and reloads, until she cancels or saves" {
   tab = open_tab("/")
   quote_the_year(tab, client: "Pier Coffee", agreed_fee: "4000")
@@ -162,6 +177,25 @@ test "a license that another tab has changed or removed can't be saved over, or 
   expect second.is_disabled(save_label) and second.is_disabled("Copy the quote")
   second.press_in("Client's name", "enter")
   expect entered(second) == answers and rows(open_tab("/")) == listed
+}
+
+test "Amend starts afresh from a license that another tab has changed" {
+  tab = open_amending("Tidewater Bank")
+  toggle_regions(tab, ["Latin America"])
+  other = open_amending("Tidewater Bank")
+  other.type("Agreed fee", "2000")
+  other.click(save_label)
+  expect tab.texts(css(".alert"))[0]
+    .ends_with("To start from its new terms, open it and amend it again.")
+
+  amend(tab, "Tidewater Bank")
+  expect tab.count(css(".alert")) == 0 and answers_shown(tab)[2] == "UK & Ireland, Mainland Europe"
+  expect sums_shown(tab) == [
+    "Adjustment carried over −$592",
+    "Fee $2,000",
+    "Already agreed $2,000",
+    "Nothing more to pay",
+  ]
 }
 
 test "whatever a tab hasn't heard of, its save changes nothing, says why and keeps her answers" {

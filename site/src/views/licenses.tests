@@ -1,7 +1,8 @@
 import test_tabs { css, open_tab, wait }
 import ./obstacles { clear_obstacle, each_obstacle, unheard_by }
 import ./steps {
-  ask_for_billboards, end_on, grant_to, open_amending, open_license, remove_license, rows,
+  ask_for_billboards, end_on, grant_to, open_amending, open_license, remove_license, renew_license,
+  rows,
 }
 
 with test_tabs
@@ -20,6 +21,23 @@ test "the table lists each license by its start, with the fee that was quoted" {
       + " Exclusive $2,700",
     "Terra Magazine Editorial Mainland Europe Jun 1, 2028 Aug 31, 2028 Exclusive $1,050",
   ]
+}
+
+test "the table sorts by fee, and has a footer only past ten rows" {
+  set_time_limit(120s)
+  tab = open_tab("/")
+  tab.click(css("th button", text: "Fee"))
+  expect tab.texts(css("tbody tr:has(.client) td:last-child"))
+    == ["$1,050", "$1,152", "$1,260", "$2,592", "$2,700", "$9,360"]
+
+  for from in ["Jun 1, 2028", "Sep 1, 2028", "Dec 1, 2028", "Mar 1, 2029"] {
+    renew_license(tab, "Terra Magazine", from: from)
+    wait(15s)  // Its message goes, and no longer covers the table.
+  }
+
+  expect rows(tab).size == 10 and not tab.has_text(css("#licenses"), "1–10")
+  renew_license(tab, "Terra Magazine", from: "Jun 1, 2029")
+  expect rows(tab).size == 11 and tab.is_visible("1–11 of 11")
 }
 
 test "a license's terms can be read again and copied" {
@@ -45,6 +63,30 @@ test "Undo can't bring back a license whose rights have been granted since" {
   tab.click("Undo")
   expect tab.is_visible("Halden Outdoor can't be put back, since a newer license clashes with it.")
   expect not tab.texts(css(".client")).has("Halden Outdoor")
+}
+
+test "a refused Undo that she dismisses is gone for good" {
+  tab = ask_for_billboards("2027-08-01", "2027-08-30")
+  remove_license(tab, "Halden Outdoor")
+  grant_to(tab, "Pier Coffee")
+  tab.click("Undo")
+  expect tab.is_visible("Try again")
+  tab.click(css("[data-kind=error] [aria-label=Dismiss]"))
+  remove_license(tab, "Pier Coffee")
+  expect rows(tab).size == 5 and not tab.texts(css(".client")).has("Halden Outdoor")
+  expect not tab.is_visible("Try again")
+}
+
+test "Undo puts back a renewal even if the license has been renewed again" {
+  tab = open_tab("/")
+  renew_license(tab, "Tidewater Bank")
+  remove_license(tab, "Tidewater Bank", from: "Mar 1, 2028")
+  renew_license(tab, "Tidewater Bank")
+  expect tab.has_text(css(".toast:nth-of-type(2)"), "Removed Tidewater Bank.")
+  tab.click(css(".toast:nth-of-type(2) button", text: "Undo"))
+  renewal = "Tidewater Bank Advertising UK & Ireland, Mainland Europe Mar 1, 2028 Nov 30, 2028"
+    + " Non-exclusive $2,592"
+  expect rows(tab).size == 8 and rows(tab).count(row => row == renewal) == 2
 }
 
 test "an Undo that can't be saved doesn't lose the license" {

@@ -28,6 +28,16 @@ test "a free request ends with an itemized fee and its terms" {
   ]
 }
 
+test "two years where nobody holds a license are charged as two" {
+  tab = open_tab("/")
+  for control in ["Advertising", "Billboards and transit", "Latin America"] { tab.click(control) }
+  expect tab.texts(css(".headline")) == ["No license could stand in the way"]
+  for control in ["Continue", "2 years", "Continue", "Non-exclusive"] { tab.click(control) }
+  expect answers_shown(tab)[3] == "Mar 1, 2027 – Feb 28, 2029"
+  expect tab.texts(css(".fee-line"))[2] == "Up to 2 years +120% $3,120"
+  expect sums_shown(tab) == ["Fee $5,720"]
+}
+
 test "an abandoned placement is left out of the quote, and is there again if she goes back" {
   tab = ask_for_billboards("2027-09-01", "2027-11-30")
   for control in ["Change use", "Editorial"] { tab.click(control) }
