@@ -218,3 +218,31 @@ test "a drag empties the agreed fee just if it's let go on other dates" with tes
     expect tab.texts(css(".total")) == [if ending == :let_go { "Fee $4,680" } else { "Fee $4,000" }]
   }
 }
+
+// A finger on the bar leaves the focus where it was, so she can still type.
+test "a fee or an answer that she enters in mid-drag keeps its dates, and a name doesn't"
+    with test_tabs {
+  set_time_limit(120s)
+  (field, key, dates, client, agreed_fee) = each(
+    ("Agreed fee", "5", "Apr 29, 2027 – Apr 28, 2028", "Pier Coffee", "5"),
+    ("Africa & Middle East", "space", "Apr 29, 2027 – Apr 28, 2028", "Pier Coffee", ""),
+    ("Client's name", "s", "Mar 15, 2027 – Mar 14, 2028", "Pier Coffees", "4000"),
+  )
+  tab = open_tab("/")
+  quote_the_year(tab, client: "Pier Coffee", agreed_fee: "4000")
+  tab.click("Change territory")
+  tab.focus(field)
+  tab.press("end")
+
+  (from, to, further) = (point(tab, 10.0), point(tab, 55.0), point(tab, 90.0))
+  tab.finger_down(css("#plot"), from.0, from.1)
+  tab.finger_move(css("#plot"), to.0, to.1)
+  expect answers_shown(tab).has("Apr 29, 2027 – Apr 28, 2028")
+  tab.press(key)
+
+  // That ended the drag, so the finger does no more.
+  tab.finger_move(css("#plot"), further.0, further.1)
+  tab.finger_up()
+  tab.reload()
+  expect entered(tab)[3..] == [dates, "Non-exclusive", client, agreed_fee]
+}

@@ -1,5 +1,5 @@
-import test_tabs { css }
-import ../views/steps { ask_for_billboards }
+import test_tabs { css, open_tab }
+import ../views/steps { ask_for_billboards, entered, rows }
 
 with test_tabs
 
@@ -23,4 +23,38 @@ test "a reload changes nothing that the page shows of a finished request" {
   before = tab.screen()
   tab.reload()
   expect tab.screen() == before
+}
+
+// These are spelled out, so that renaming a slot or a field can't go unnoticed.
+const saved_by_an_earlier_version: List<(Text, Text)> = [
+  (
+    "answers",
+    `{"use":"advertising","placement":"outdoor","regions":["latin_america"],`
+      + `"first_day":"2027-03-15","last_day":"2028-03-14","is_exclusive":false}`,
+  ),
+  ("client", `"Pier Coffee"`),
+  ("agreed_fee", `"4000"`),
+  (
+    "amendment",
+    `{"answers":{"use":"advertising","placement":"outdoor","regions":["north_america"],`
+      + `"first_day":"2027-01-01","last_day":"2027-12-31","is_exclusive":true},`
+      + `"client":"Halden Group","agreed_fee":"$11,000","original":{"id":"halden-20819",`
+      + `"client":"Halden Outdoor","rights":{"usage":{"advertising":"outdoor"},`
+      + `"territory":["north_america"],"period":{"first":20819,"last":21061},`
+      + `"is_exclusive":true},"fee":9360}}`,
+  ),
+]
+
+test "a request and an unfinished amendment that an earlier version saved still open" {
+  tab = open_tab("/")
+  for (slot, text) in saved_by_an_earlier_version { tab.store(:session, slot, text) }
+  tab.reload()
+  expect entered(tab)[3..] == ["Jan 1 – Dec 31, 2027", "Exclusive", "Halden Group", "$11,000"]
+  tab.click("Save the amendment")
+  expect rows(tab)[0]
+    == "Halden Group Advertising US & Canada Jan 1, 2027 Dec 31, 2027 Exclusive $11,000"
+  expect entered(tab) == [
+    "Advertising", "Billboards and transit", "Latin America", "Mar 15, 2027 – Mar 14, 2028",
+    "Non-exclusive", "Pier Coffee", "4000",
+  ]
 }
