@@ -12,8 +12,8 @@ import ./views/warnings { StorageWarning }
 
 // A refusal keeps her answers. Outside the questionnaire, the page can only move their dates,
 // begin an amendment, or clear them once a license has been granted or amended.
-claim before form.finish() { book.grant returned :granted }
-claim before form.finish_amendment() { book.replace returned :replaced }
+claim before form.finish() { book.grant returned _ }
+claim before form.finish_amendment() { book.replace returned _ }
 
 // Licenses that can't be read are never saved over, unless she agrees to give them up.
 claim before book.save(_) { book.read_now returned some(_) }

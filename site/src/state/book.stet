@@ -2,16 +2,17 @@
 import json
 import page
 import storage
-import ../rules/ledger { Conflict, Ledger, License }
-import ../rules/renewal { NotRenewed, add_renewal, renews }
+import ../rules/ledger { Ledger, License }
+import ../rules/renewal { add_renewal, renews }
 import ../rules/samples { sample_ledger }
 import ./today
 
-pub type Grant = granted | taken | amended | unreadable | unsaved
-pub type Removal = removed(License) | missing | unreadable | unsaved
-pub type Replacement = replaced | refused(Conflict) | unreadable | unsaved
-pub type Renewal = renewed(License) | refused(NotRenewed) | unreadable | unsaved
-pub type Withdrawal = withdrawn | refused(Conflict) | unreadable | unsaved
+// Any change can fail in these ways, as well as for reasons of its own. A change that fails leaves
+// her licenses as they were.
+pub type StorageFailure = unreadable | unsaved
+
+// Why a license that was removed can't be put back.
+pub type NotPutBack = taken | listed_on_other_terms
 
 const ledger_key = "ledger"
 
@@ -53,81 +54,96 @@ fn read_now() -> Ledger? {
   @ledger
 }
 
+// A change starts from what's saved now, since another tab may have just made one too.
+fn latest() -> Ledger { read_now() else fail StorageFailure.unreadable }
+
 // Every change goes through here, and app.stet claims that the list was readable first. It counts
 // as made only if it can be read back.
-fn save(next: Ledger) -> Bool {
+fn save(next: Ledger) {
   @writer.set(next)
   @saved.read_again()
   @has_save_failed = @saved.found != next
-  if @has_save_failed { return false }
+  if @has_save_failed { fail StorageFailure.unsaved }
   @saves += 1
 
   // An earlier version can't read this, so it warns her instead of trusting a stale list.
   _ = Storage.set(:local, ledger_key, "moved")
-  true
 }
 
-// The clash is checked against what's saved now, since another tab may have granted something.
-pub fn grant(license: License) -> Grant {
-  claim if result == :granted {
-    any save(list) returned true { list.licenses.has(license) }
+// Records a new license.
+pub fn grant(license: License) {
+  claim if succeeds {
+    any save(list) returned _ { list.licenses.has(license) }
   }
 
-  var next = read_now() else return :unreadable
-  if next.change_to(license) == :changed { return :amended }
-  next.grant_once(license) catch _ { return :taken }
-  if save(next) { :granted } else { :unsaved }
+  var next = latest()
+  next.grant(license)
+  save(next)
 }
 
-// Gives the license as it was saved, since another tab may have just amended it.
-pub fn remove(id: Text) -> Removal {
-  claim if result is :removed(_) { save returned true }
+// Gives the license as it was saved, or none if it has gone already.
+pub fn remove(id: Text) -> License? {
+  claim if succeeds and result is not none { save returned _ }
 
-  var next = read_now() else return :unreadable
-  license = next.find(id) else return :missing
+  var next = latest()
+  license = try next.find(id)
   _ = next.remove(id)
-  if save(next) { :removed(license) } else { :unsaved }
+  save(next)
+  license
+}
+
+// Undoes a removal. The license may be back already, or its rights may have gone to someone else.
+pub fn put_back(license: License) {
+  claim if succeeds {
+    any save(list) returned _ { list.licenses.has(license) }
+  }
+
+  var next = latest()
+  if next.change_to(license) == :changed { fail NotPutBack.listed_on_other_terms }
+  next.grant_once(license) catch _ { fail NotPutBack.taken }
+  save(next)
 }
 
 // Saves an amendment, or undoes one.
-pub fn replace(original: License, amended: License) -> Replacement {
-  claim if result == :replaced {
+pub fn replace(original: License, amended: License) {
+  claim if succeeds {
     any read_now returned some(held) {
-      any save(list) returned true { list.is_replacement(held, original, amended) }
+      any save(list) returned _ { list.is_replacement(held, original, amended) }
     }
   }
 
-  var next = read_now() else return :unreadable
-  if next.replace(original, amended) is some(conflict) { return :refused(conflict) }
-  if save(next) { :replaced } else { :unsaved }
+  var next = latest()
+  if next.replace(original, amended) is some(conflict) { fail conflict }
+  save(next)
 }
 
-// Renews the license as it's saved now, since another tab may have just amended it.
-pub fn renew(id: Text, new_id: Text) -> Renewal {
-  claim if result is :renewed(added) {
+// Gives the renewal, which copies the license as it's saved now.
+pub fn renew(id: Text, new_id: Text) -> License {
+  claim if succeeds {
     any read_now returned some(held) {
       held.find(id) is some(license)
-        and renews(added, license)
-        and any save(list) returned true { list.licenses == held.licenses + [added] }
+        and renews(result, license)
+        and any save(list) returned _ { list.licenses == held.licenses + [result] }
     }
   }
 
-  var next = read_now() else return :unreadable
-  added = add_renewal(edit next, id, new_id) catch reason { return :refused(reason) }
-  if save(next) { :renewed(added) } else { :unsaved }
+  var next = latest()
+  added = add_renewal(edit next, id, new_id)
+  save(next)
+  added
 }
 
 // Undoes a renewal.
-pub fn withdraw(license: License) -> Withdrawal {
-  claim if result == :withdrawn {
+pub fn withdraw(license: License) {
+  claim if succeeds {
     any read_now returned some(held) {
-      any save(list) returned true { list.is_withdrawal(held, license) }
+      any save(list) returned _ { list.is_withdrawal(held, license) }
     }
   }
 
-  var next = read_now() else return :unreadable
-  if next.withdraw(license) is some(conflict) { return :refused(conflict) }
-  if save(next) { :withdrawn } else { :unsaved }
+  var next = latest()
+  if next.withdraw(license) is some(conflict) { fail conflict }
+  save(next)
 }
 
 // Gives up on licenses that can't be read, and returns false if that can't be saved. Another tab

@@ -1,11 +1,11 @@
 // Recording a quote that the client has accepted, so that later requests are checked against it.
 import page
 import widgets/toasts
-import ../rules/ledger { License }
-import ../state/book
+import ../rules/ledger { License, Taken }
+import ../state/book { StorageFailure }
 import ../state/form
 import ./amendment
-import ./warnings { change_to_original, say_unreadable, say_unsaved }
+import ./warnings { change_to_original, say_nothing_changed, storage_reason }
 
 pub view GrantForm() {
   live is_ready = form.draft.license("") is not none and change_to_original() is none
@@ -33,15 +33,16 @@ fn submit() {
 }
 
 fn record(license: License) {
-  match book.grant(license) {
-    :granted => {
-      toasts.show("Added {license.client} to your licenses.")
-      form.finish()
+  book.grant(license) catch refusal {
+    match refusal {
+      Taken(_) =>
+        toasts.show("Another tab has just granted rights that clash with these.", kind: :error)
+      StorageFailure(failure) => say_nothing_changed(storage_reason(failure))
     }
-    :taken =>
-      toasts.show("Another tab has just granted rights that clash with these.", kind: :error)
-    :amended => panic("a new license has an id of its own")
-    :unreadable => say_unreadable()
-    :unsaved => say_unsaved()
+
+    return
   }
+
+  toasts.show("Added {license.client} to your licenses.")
+  form.finish()
 }

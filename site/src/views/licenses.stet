@@ -2,7 +2,6 @@
 import fields
 import extra/data_table
 import widgets/dialog
-import widgets/toasts
 import ../rules/ledger { Ledger, License }
 import ../rules/quote
 import ../rules/wording
@@ -10,7 +9,8 @@ import ../state/book
 import ../state/form
 import ./renewal
 import ./terms { CopyButton, Terms }
-import ./warnings { offer_to_try_again, say_unreadable, say_unsaved }
+import ./undo { offer_undo }
+import ./warnings { say_nothing_changed, storage_reason }
 
 const rows_without_footer = 10
 
@@ -140,29 +140,12 @@ view LicenseDialog(license: License, on.close) {
 action remove(id: Text) {
   overlap if running
 
-  match book.remove(id) {
-    :removed(license) => if await toasts.show_with_button("Removed {license.client}.", "Undo") {
-      await put_back(license)
-    }
-    :missing => {}
-    :unreadable => say_unreadable()
-    :unsaved => say_unsaved()
+  removed = book.remove(id) catch failure {
+    say_nothing_changed(storage_reason(failure))
+    return
   }
-}
 
-// Undo grants the license afresh, since its rights may have gone to someone else meanwhile. This is
-// its only copy, so if it's refused, it stays on offer until she dismisses it.
-fn put_back(license: License) {
-  loop {
-    reason = match book.grant(license) {
-      :granted => return
-      :taken => "a newer license clashes with it"
-      :amended => "it's listed already, on other terms"
-      :unreadable => "your saved licenses couldn't be read"
-      :unsaved => "this browser couldn't save your licenses"
-    }
-
-    message = "{license.client} can't be put back, since {reason}."
-    if not await offer_to_try_again(message) { return }
+  if removed is some(license) {
+    await offer_undo("Removed {license.client}.", :removal(license))
   }
 }

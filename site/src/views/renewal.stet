@@ -1,11 +1,12 @@
-// Renewing a license, and undoing that.
+// Renewing a license.
 import page
 import widgets/toasts
 import ../rules/ledger { License }
 import ../rules/renewal { NotRenewed }
 import ../rules/wording { date_range, dollars, listed }
-import ../state/book
-import ./warnings { conflict_reason, offer_to_try_again, say_unreadable, say_unsaved }
+import ../state/book { StorageFailure }
+import ./undo { offer_undo }
+import ./warnings { conflict_reason, say_nothing_changed, storage_reason }
 
 pub action renew(license: License) {
   overlap if running
@@ -13,16 +14,18 @@ pub action renew(license: License) {
   // What she has entered changes only by being saved, and this saves nothing but her licenses.
   claim never uses Storage.set except [book.save]
 
-  match book.renew(license.id, page.uuid()) {
-    :renewed(added) => {
-      deal = "{added.client} for {date_range(added.rights.period)}, at {dollars(added.fee)}"
-      if await toasts.show_with_button("Renewed {deal}.", "Undo") { await undo(added) }
+  added = book.renew(license.id, page.uuid()) catch refusal {
+    match refusal {
+      NotRenewed(reason) =>
+        toasts.show(explanation(license.client, reason), kind: :error, duration: 10s)
+      StorageFailure(failure) => say_nothing_changed(storage_reason(failure))
     }
-    :refused(reason) =>
-      toasts.show(explanation(license.client, reason), kind: :error, duration: 10s)
-    :unreadable => say_unreadable()
-    :unsaved => say_unsaved()
+
+    return
   }
+
+  deal = "{added.client} for {date_range(added.rights.period)}, at {dollars(added.fee)}"
+  await offer_undo("Renewed {deal}.", :renewal(added))
 }
 
 fn explanation(client: Str, reason: NotRenewed) -> Text {
@@ -39,19 +42,5 @@ fn explanation(client: Str, reason: NotRenewed) -> Text {
       "{client} can't be renewed for {date_range(period)},"
         + " since they already hold some of those rights for {dates}."
     }
-  }
-}
-
-fn undo(added: License) {
-  loop {
-    reason = match book.withdraw(added) {
-      :withdrawn => return
-      :refused(conflict) => conflict_reason(conflict)
-      :unreadable => "your saved licenses couldn't be read"
-      :unsaved => "this browser couldn't save your licenses"
-    }
-
-    message = "The renewal for {added.client} can't be undone, since {reason}."
-    if not await offer_to_try_again(message) { return }
   }
 }

@@ -2,7 +2,7 @@
 import widgets/dialog
 import widgets/toasts
 import ../rules/ledger { Conflict }
-import ../state/book
+import ../state/book { StorageFailure }
 import ../state/form
 
 // What has become of the license that she's amending, if it no longer stands as it did.
@@ -38,7 +38,7 @@ action ask_to_start_new_list() {
     accept: "Give them up",
     is_destructive: true,
   )
-  if is_sure and not book.start_new_list() { say_unsaved() }
+  if is_sure and not book.start_new_list() { say_nothing_changed(storage_reason(:unsaved)) }
 }
 
 pub table conflict_reason(conflict: Conflict) -> Str {
@@ -47,15 +47,11 @@ pub table conflict_reason(conflict: Conflict) -> Str {
   :taken   => "another license now clashes with those terms"
 }
 
-pub fn say_unreadable() {
-  toasts.show("Nothing was changed, since your saved licenses couldn't be read.", kind: :error)
+pub table storage_reason(failure: StorageFailure) -> Str {
+  :unreadable => "your saved licenses couldn't be read"
+  :unsaved    => "this browser couldn't save your licenses"
 }
 
-pub fn say_unsaved() {
-  toasts.show("Nothing was changed, since this browser couldn't save your licenses.", kind: :error)
-}
-
-// Waits until she asks to try again, or returns false if she dismisses the message.
-pub fn offer_to_try_again(message: Str) -> Bool {
-  await toasts.show_with_button(message, "Try again", kind: :error, duration: 0s)
+pub fn say_nothing_changed(reason: Str) {
+  toasts.show("Nothing was changed, since {reason}.", kind: :error)
 }
