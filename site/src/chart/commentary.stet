@@ -7,7 +7,7 @@ import ../rules/wording { day_count, listed, short_date, territory_in_prose }
 
 // How a license stands toward the request. A period holds the days that the two share.
 pub type Standing =
-  | amended
+  | being_amended
   | other_use
   | other_territory(Period?)
   | other_dates
@@ -18,29 +18,29 @@ pub type Standing =
 // A note's leader line points at the start of `day`.
 pub data Note { day: Int, text: Text }
 
-pub fn standing(answers: Answers, held: Rights, is_amended: Bool = false) -> Standing {
+pub fn standing(answers: Answers, held: Rights, is_being_amended: Bool = false) -> Standing {
   // The chart marks just the clashes that the refusal names.
   claim if answers.request() is some(request) {
-    (result is :clashes(_)) == (not is_amended and request.clashes_with(held))
+    (result is :clashes(_)) == (not is_being_amended and request.clashes_with(held))
   }
 
-  if is_amended { return :amended }
+  if is_being_amended { return :being_amended }
   use = answers.use else return :undecided
   if use != held.use() { return :other_use }
   if answers.regions.is_empty() { return :undecided }
 
   shared = answers.period()?.shared_with(held.period)
   if not answers.regions.any(it => held.territory.has(it)) { return :other_territory(shared) }
-  draft = answers.draft() else return :undecided
+  provisional = answers.provisional_request() else return :undecided
   days = shared else return :other_dates
-  if draft.clashes_with(held) { :clashes(days) } else { :coexists(days) }
+  if provisional.clashes_with(held) { :clashes(days) } else { :coexists(days) }
 }
 
 pub fn Standing.is_ruled_out(self) -> Bool { self is :other_use | :other_territory(_) }
 
 pub fn Standing.note(self, answers: Answers, held: Rights, today: Day) -> Note? {
   match self {
-    :amended => note_amid(held.period, "As it stands")
+    :being_amended => note_amid(held.period, "As it stands")
     :clashes(days) => {
       regions = territory_in_prose(held.territory.filter(it => answers.regions.has(it)))
       note_amid(days, "Clashes for {day_count(days)} in {regions}")
@@ -70,13 +70,13 @@ pub fn offer_caption(answers: Answers, offer: Period, today: Day) -> Text {
 pub fn headline(answers: Answers, ledger: Ledger) -> Text {
   use = answers.use else return overview(ledger)
   standings = ledger.licenses.map(license => standing(answers, license.rights))
-  draft = answers.draft() else {
+  provisional = answers.provisional_request() else {
     rivals = standings.count(it => not it.is_ruled_out())
     if rivals == 0 { return "No license could stand in the way" }
     return "{rivals.with_noun("{use.name} license", "{use.name} licenses")} could stand in the way"
   }
 
-  clients = ledger.clashes(draft).map(license => license.client)
+  clients = ledger.clashes(provisional).map(license => license.client)
   if clients.size > 2 { return "The request runs into {clients.size} licenses" }
   if clients.size > 0 {
     return "The request runs into {listed(Set.of(clients).keys())}"

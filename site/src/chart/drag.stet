@@ -13,7 +13,7 @@ data Drag {
   pointer: Int,
   from_x: F64,
   plot_width: F64,
-  original: Askable,
+  from_dates: Askable,
   scale: Scale,
   has_started: Bool = false,
 }
@@ -24,18 +24,18 @@ live held = if form.trial is none { none } else { @latest }
 // The axis holds still during a drag, or the bar would slide out from under the pointer.
 pub live held_scale = @held?.scale
 
-pub fn begin(event: PointerEvent, scale: Scale, original: Askable) {
+pub fn begin(event: PointerEvent, scale: Scale, from_dates: Askable) {
   // What she has entered changes only by being saved, and a drag saves nothing until it's finished.
   claim never uses Storage.set
 
   if event.button != 0 or @held is not none { return }
   plot = page.rect("#plot") else return
-  form.try_period(original)
+  form.try_period(from_dates)
   @latest = Drag {
     pointer: event.id,
     from_x: event.client_x,
     plot_width: plot.width,
-    original,
+    from_dates,
     scale,
   }
 }
@@ -48,7 +48,7 @@ pub fn follow(event: PointerEvent) {
   distance = event.client_x - drag.from_x
   if not drag.has_started and distance.abs() < pixels_to_start { return }
   @latest = Drag { ..drag, has_started: true }
-  form.try_period(drag.scale.slid(drag.original, distance / drag.plot_width))
+  form.try_period(drag.scale.slid(drag.from_dates, distance / drag.plot_width))
 }
 
 pub fn finish() {

@@ -8,7 +8,7 @@ import ./commentary
 import ./marks { Annotation, Band, Bar, Caption }
 import ./scale { Scale }
 
-pub view Lane(ledger: Ledger, scale: Scale, use: Use, amended: License?) {
+pub view Lane(ledger: Ledger, scale: Scale, use: Use, being_amended: License?) {
   live licenses = ledger.licenses
     .filter(it => it.rights.use() == use and it.rights.period.overlaps(scale.shown))
     .sorted_by(it => it.rights.period.first)
@@ -24,16 +24,16 @@ pub view Lane(ledger: Ledger, scale: Scale, use: Use, amended: License?) {
     </header>
     <ul>
       for license in @licenses {
-        <LicenseRow scale={scale} license={license} is_amended={amended == license}/>
+        <LicenseRow scale={scale} license={license} is_being_amended={being_amended == license}/>
       }
     </ul>
   </div>
 }
 
-view LicenseRow(scale: Scale, license: License, is_amended: Bool) {
+view LicenseRow(scale: Scale, license: License, is_being_amended: Bool) {
   held = license.rights
 
-  standing = commentary.standing(form.answers, held, is_amended: is_amended)
+  standing = commentary.standing(form.answers, held, is_being_amended: is_being_amended)
 
   <li
     class="license"

@@ -15,12 +15,12 @@ import ./scale { scale_for }
 // The free periods to draw under a request that's refused.
 fn free_periods(ledger: Ledger) -> List<Period> {
   request = form.answers.request() else return []
-  verdict = decide(ledger, request, today.date.day_number(), amended_id: form.draft.amended_id())
+  verdict = decide(ledger, request, today.date.day_number(), original_id: form.draft.original_id())
   :refused(refusal) = verdict else return []
   [refusal.shorter, refusal.sooner, refusal.later].filter_map(it => it)
 }
 
-// One day is enough to keep the amended license in view, however long it is.
+// One day is enough to keep the license that she's amending in view, however long it is.
 fn day_nearest_today(period: Period) -> Period {
   day = today.date.day_number().clamp(period.first, period.last)
   Period { first: day, last: day }
@@ -28,8 +28,11 @@ fn day_nearest_today(period: Period) -> Period {
 
 pub view Timeline(ledger: Ledger) {
   live offers = free_periods(ledger)
-  live amended = if form.draft.amended_id() is some(id) { ledger.find(id) } else { none }
-  live periods = [form.answers.period(), @amended.map(it => day_nearest_today(it.rights.period))]
+  live being_amended = if form.draft.original_id() is some(id) { ledger.find(id) } else { none }
+  live periods = [
+    form.answers.period(),
+    @being_amended.map(it => day_nearest_today(it.rights.period)),
+  ]
   live scale = drag.held_scale else scale_for(today.date, @periods.filter_map(it => it) + @offers)
   live out_of_view = ledger.licenses.count(it => not it.rights.period.overlaps(@scale.shown))
 
@@ -39,7 +42,7 @@ pub view Timeline(ledger: Ledger) {
       <Legend/>
     </header>
     <p class="headline" aria-live="polite">
-      {headline(form.answers, ledger.apart_from(form.draft.amended_id()))}
+      {headline(form.answers, ledger.apart_from(form.draft.original_id()))}
     </p>
     <div id="plot">
       <Axis scale={@scale} today={today.date.day_number()}/>
@@ -49,7 +52,7 @@ pub view Timeline(ledger: Ledger) {
       <RequestLane scale={@scale} offers={@offers}/>
       // The lane that the request could clash in goes next to it.
       for use in Use.all.sorted_by(it => form.answers.use != it) {
-        <Lane ledger={ledger} scale={@scale} use={use} amended={@amended}/>
+        <Lane ledger={ledger} scale={@scale} use={use} being_amended={@being_amended}/>
       }
     </div>
     <figcaption class="hint">

@@ -107,7 +107,7 @@ test "a note that's far to the right is written leftward from its clash" {
   expect (note.x + note.width - (clash.x + clash.width / 2.0)).abs() < 1.0
 }
 
-test "the amended license is drawn as it stands, and never as a clash" {
+test "a license that she's amending is drawn as it stands, and never as a clash" {
   tab = open_amending("Halden Outdoor")
   expect tab.is_visible("Nothing stands in the way of these dates")
   expect tab.count(css(".band.clash, .offer")) == 0
@@ -126,7 +126,7 @@ test "the amended license is drawn as it stands, and never as a clash" {
   expect drawn(tab, ".offer .bar")[0] == dates("2027-01-01", "2027-12-31")
 }
 
-test "the amended license stays on the chart when the request moves far from it" {
+test "a license that she's amending stays on the chart when the request moves far from it" {
   tab = ask_for_billboards("2040-01-01", "2040-01-31")
   grant_to(tab, "Pier Coffee")
   amend(tab, "Pier Coffee")

@@ -125,7 +125,7 @@ pub fn Answers.request(self) -> Rights? {
 
 // The request as the chart judges it. Until the last question is answered it's taken to be
 // non-exclusive, since whatever clashes with that would clash with an exclusive too.
-pub fn Answers.draft(self) -> Rights? {
+pub fn Answers.provisional_request(self) -> Rights? {
   Answers { ..self, is_exclusive: @is_exclusive else false }.request()
 }
 

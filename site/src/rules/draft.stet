@@ -9,7 +9,7 @@ import ./quote
 import ./rights { Region, Rights }
 
 // The client's name and the agreed fee are as she typed them. In an amendment, `original` is the
-// license as it stood when she began.
+// license as it stood when she began, and `amended` always names the one that takes its place.
 pub data Draft {
   answers: Answers = Answers {},
   client: Text = "",
@@ -43,7 +43,7 @@ pub fn Draft.with_period(self, period: Askable) -> Draft {
   @with_answers(answers)
 }
 
-pub fn Draft.amended_id(self) -> Str? { @original?.id }
+pub fn Draft.original_id(self) -> Str? { @original?.id }
 
 pub fn Draft.entry(self) -> Entry { read_entry(@agreed_fee) }
 

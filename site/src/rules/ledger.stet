@@ -8,7 +8,8 @@ pub data License { key id: Text, client: Text, rights: Rights, fee: Int }
 
 pub data Taken { clashes: List<License> }
 
-// Why a license couldn't be replaced.
+// What stands in the way of amending or withdrawing a license. It has been removed or changed since
+// it was read, or another license clashes with the terms that would replace it.
 pub type Conflict = missing | changed | taken
 
 // No two licenses clash. Other files can't write the list, so only the functions here have to keep
@@ -124,15 +125,15 @@ pub fn Ledger.withdraw(edit self, license: License) -> Conflict? {
 }
 
 // The licenses that a request is checked against, which are all but one that it amends.
-pub fn Ledger.apart_from(self, amended_id: Str?) -> Ledger {
-  claim if amended_id is some(id) and @position_of(id) is some(at) {
+pub fn Ledger.apart_from(self, original_id: Str?) -> Ledger {
+  claim if original_id is some(id) and @position_of(id) is some(at) {
     result.licenses == @licenses[..at] + @licenses[at + 1..]
   } else {
     result == self
   }
 
   var others = self
-  if amended_id is some(id) { _ = others.remove(id) }
+  if original_id is some(id) { _ = others.remove(id) }
   others
 }
 
@@ -140,40 +141,41 @@ pub fn Ledger.apart_from(self, amended_id: Str?) -> Ledger {
 pub spec fn Ledger.is_replacement(
   self,
   earlier: Ledger,
-  original: License,
-  amended: License,
+  current: License,
+  replacement: License,
 ) -> Bool {
   held = earlier.licenses
   @licenses.size == held.size and any at in 0..held.size {
-    held[at] == original
-      and @licenses[at] == amended
+    held[at] == current
+      and @licenses[at] == replacement
       and every i in 0..held.size { i == at or @licenses[i] == held[i] }
   }
 }
 
-// Undo is the same step, the other way round. Returns none if the license was replaced.
-pub fn Ledger.replace(edit self, original: License, amended: License) -> Conflict? {
+// This saves an amendment, or the other way round, undoes one. Returns none if it did.
+pub fn Ledger.replace(edit self, current: License, replacement: License) -> Conflict? {
   spec held = old @licenses
-  claim result == match old @position_of(original.id) {
+  claim result == match old @position_of(current.id) {
     none => some(Conflict.missing)
-    some(at) if held[at] != original => some(Conflict.changed)
-    some(at) if any i, other in held { i != at and amended.rights.clashes_with(other.rights) } =>
-      some(Conflict.taken)
+    some(at) if held[at] != current => some(Conflict.changed)
+    some(at)
+      if any i, other in held { i != at and replacement.rights.clashes_with(other.rights) } =>
+        some(Conflict.taken)
     else => none
   }
 
   claim if result is none {
-    @is_replacement(old self, original, amended)
+    @is_replacement(old self, current, replacement)
   } else {
     identical(self, old self)
   }
 
-  claim every license in held { license.id == original.id or @licenses.has(license) }
+  claim every license in held { license.id == current.id or @licenses.has(license) }
 
-  position = @position_of(original.id) else return :missing
-  if @licenses[position] != original { return :changed }
-  if not @apart_from(original.id).clashes(amended.rights).is_empty() { return :taken }
-  @licenses[position] = amended
+  position = @position_of(current.id) else return :missing
+  if @licenses[position] != current { return :changed }
+  if not @apart_from(current.id).clashes(replacement.rights).is_empty() { return :taken }
+  @licenses[position] = replacement
   none
 }
 

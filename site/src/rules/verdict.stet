@@ -13,8 +13,8 @@ pub data Refusal { clashes: List<License>, later: Period?, sooner: Period?, shor
 
 pub type Verdict = quoted(Fee) | refused(Refusal)
 
-pub fn decide(ledger: Ledger, request: Rights, today: Day, amended_id: Str? = none) -> Verdict {
-  spec rivals = ledger.apart_from(amended_id)
+pub fn decide(ledger: Ledger, request: Rights, today: Day, original_id: Str? = none) -> Verdict {
+  spec rivals = ledger.apart_from(original_id)
   claim (result is :refused(_)) == any held in rivals.licenses { request.clashes_with(held.rights) }
   claim if result is :quoted(fee) { fee == fee_for(request) }
   claim if result is :refused(refusal) {
@@ -22,11 +22,11 @@ pub fn decide(ledger: Ledger, request: Rights, today: Day, amended_id: Str? = no
       and refusal.later == earliest_free(rivals, request, request.period.first)
   }
 
-  others = ledger.apart_from(amended_id)
+  others = ledger.apart_from(original_id)
   clashes = others.clashes(request)
   if clashes.is_empty() { return :quoted(fee_for(request)) }
   later = earliest_free(others, request, request.period.first)
-  shorter = if amended_id is none { none } else { free_part(others, request) }
+  shorter = if original_id is none { none } else { free_part(others, request) }
   :refused(Refusal { clashes, later, sooner: free_before(others, request, today), shorter })
 }
 
@@ -36,14 +36,9 @@ fn free_before(ledger: Ledger, request: Rights, today: Day) -> Period? {
 }
 
 // A new request is checked against every license, and an amendment against every one but its own.
-pub proof fn only_the_amended_license_is_ignored(
-  ledger: Ledger,
-  request: Rights,
-  today: Day,
-  id: Str,
-) {
+pub proof fn only_the_original_is_ignored(ledger: Ledger, request: Rights, today: Day, id: Str) {
   claim ledger.apart_from(none) == ledger
-  claim (decide(ledger, request, today, amended_id: id) is :refused(_))
+  claim (decide(ledger, request, today, original_id: id) is :refused(_))
     == any i, held in ledger.licenses {
       ledger.position_of(id) != i and request.clashes_with(held.rights)
     }
@@ -54,10 +49,10 @@ pub proof fn sooner_offer_is_the_earliest(
   ledger: Ledger,
   request: Rights,
   today: Day,
-  amended_id: Str?,
+  original_id: Str?,
 ) {
-  spec verdict = decide(ledger, request, today, amended_id: amended_id)
-  spec others = ledger.apart_from(amended_id)
+  spec verdict = decide(ledger, request, today, original_id: original_id)
+  spec others = ledger.apart_from(original_id)
 
   claim if verdict is :refused(refusal) and refusal.sooner is some(offer) {
     today <= offer.first < request.period.first
@@ -77,11 +72,11 @@ pub proof fn sooner_offer_is_the_earliest(
 
 // The last day that's offered is the latest free one, and is offered whenever there is one.
 pub proof fn last_day_offered_is_the_latest(ledger: Ledger, request: Rights, today: Day, id: Str) {
-  spec verdict = decide(ledger, request, today, amended_id: id)
+  spec verdict = decide(ledger, request, today, original_id: id)
 
   claim if verdict is :refused(refusal) and refusal.shorter is some(period) {
     period.first == request.period.first
-      and decide(ledger, Rights { ..request, period }, today, amended_id: id) is :quoted(_)
+      and decide(ledger, Rights { ..request, period }, today, original_id: id) is :quoted(_)
   }
 
   claim if verdict is :refused(refusal) {
@@ -98,12 +93,12 @@ pub proof fn offered_dates_are_quoted(
   ledger: Ledger,
   request: Rights,
   today: Day,
-  amended_id: Str?,
+  original_id: Str?,
   period: Period,
 ) {
-  claim if decide(ledger, request, today, amended_id: amended_id) is :refused(refusal)
+  claim if decide(ledger, request, today, original_id: original_id) is :refused(refusal)
       and (refusal.later == period or refusal.sooner == period) {
-    decide(ledger, Rights { ..request, period }, today, amended_id: amended_id)
+    decide(ledger, Rights { ..request, period }, today, original_id: original_id)
       == :quoted(fee_for(request))
   }
 }
@@ -113,12 +108,12 @@ pub proof fn taking_an_offer_keeps_the_request(
   answers: Answers,
   ledger: Ledger,
   today: Day,
-  amended_id: Str?,
+  original_id: Str?,
   offer: Period,
 ) {
   require today >= start_of_year_1000
   claim if answers.request() is some(request)
-      and decide(ledger, request, today, amended_id: amended_id) is :refused(refusal)
+      and decide(ledger, request, today, original_id: original_id) is :refused(refusal)
       and (refusal.later == offer or refusal.sooner == offer or refusal.shorter == offer) {
     after_taking(answers, offer).request() == Rights { ..request, period: offer }
   }

@@ -2,9 +2,9 @@ import ./examples { date, dates, day, exclusive, ledger_of }
 import ./samples { sample_ledger }
 
 // In the US & Canada, Halden holds January to August 2027, and Aster January to June 2028.
-fn verdict_on(first: Str, last: Str, amended_id: Str? = none) -> Verdict {
+fn verdict_on(first: Str, last: Str, original_id: Str? = none) -> Verdict {
   request = exclusive(first, last, territory: [:north_america])
-  decide(sample_ledger(date("2027-03-10")), request, day("2027-03-10"), amended_id: amended_id)
+  decide(sample_ledger(date("2027-03-10")), request, day("2027-03-10"), original_id: original_id)
 }
 
 test "a request that fills the gap between two exclusives is quoted" {
@@ -38,7 +38,7 @@ test "a sooner offer may begin today, even on the day before the request, but ne
 }
 
 fn verdict_on_halden(first: Str, last: Str) -> Verdict {
-  verdict_on(first, last, amended_id: "halden-{day("2027-01-01")}")
+  verdict_on(first, last, original_id: "halden-{day("2027-01-01")}")
 }
 
 expect verdict_on_halden("2027-01-01", "2027-12-31") is :quoted(fee) and fee.total == 2700
@@ -54,7 +54,7 @@ test "the starts that an amendment is offered may be on its own days" {
   expect verdict_on_halden("2028-02-01", "2028-02-10") is :refused(refusal)
     and refusal.sooner == dates("2027-03-10", "2027-03-19")
 
-  aster = verdict_on("2027-08-01", "2028-06-30", amended_id: "aster-{day("2028-01-01")}")
+  aster = verdict_on("2027-08-01", "2028-06-30", original_id: "aster-{day("2028-01-01")}")
   expect aster is :refused(refusal) and refusal.later?.first == day("2027-09-01")
 }
 

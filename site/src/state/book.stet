@@ -23,12 +23,12 @@ live saved = storage.slot(ledger_key, Ledger(), area: :unsent)
 live writer = storage.slot(ledger_key, Ledger(), area: :unsent, shows_notice: false)
 
 // Until then it's in :local, and is the samples or what an earlier version of the page saved.
-live original = storage.slot(ledger_key, sample_ledger(today.date))
-live is_original = @saved.found is none and not @saved.is_unreadable
+live initial = storage.slot(ledger_key, sample_ledger(today.date))
+live is_initial = @saved.found is none and not @saved.is_unreadable
 
 // This is none while her licenses can't be read, so that no other list is ever taken for hers.
-pub live ledger: Ledger? = if @is_original {
-  if @original.is_unreadable { none } else { @original.value }
+pub live ledger: Ledger? = if @is_initial {
+  if @initial.is_unreadable { none } else { @initial.value }
 } else {
   if @saved.is_unreadable { none } else { @saved.value }
 }
@@ -41,16 +41,16 @@ pub var saves = 0
 // The samples are dated from today, so they'd move every month if they weren't saved at once. They
 // stay out of :unsent, where what a crash took may be about to come back.
 task keep_the_samples {
-  if read_now() is not none and @is_original and @original.found is none { save_samples() }
+  if read_now() is not none and @is_initial and @initial.found is none { save_samples() }
 }
 
 fn save_samples() {
-  @has_save_failed = not Storage.set(:local, ledger_key, json.encode(@original.value))
+  @has_save_failed = not Storage.set(:local, ledger_key, json.encode(@initial.value))
 }
 
 fn read_now() -> Ledger? {
   @saved.read_again()
-  @original.read_again()
+  @initial.read_again()
   @ledger
 }
 
@@ -105,15 +105,15 @@ pub fn put_back(license: License) {
 }
 
 // Saves an amendment, or undoes one.
-pub fn replace(original: License, amended: License) {
+pub fn replace(current: License, replacement: License) {
   claim if succeeds {
     any read_now returned some(held) {
-      any save(list) returned _ { list.is_replacement(held, original, amended) }
+      any save(list) returned _ { list.is_replacement(held, current, replacement) }
     }
   }
 
   var next = latest()
-  if next.replace(original, amended) is some(conflict) { fail conflict }
+  if next.replace(current, replacement) is some(conflict) { fail conflict }
   save(next)
 }
 
@@ -152,7 +152,7 @@ pub fn start_new_list() -> Bool {
   if read_now() is not none { return true }
 
   // The slot wouldn't save an empty list if the last one that it could read was empty too.
-  area: page.StorageArea = if @is_original { :local } else { :unsent }
+  area: page.StorageArea = if @is_initial { :local } else { :unsent }
   is_saved = Storage.set(area, free_backup_key(area), Storage.get(area, ledger_key))
     and Storage.set(area, ledger_key, json.encode(Ledger()))
   @has_save_failed = not is_saved

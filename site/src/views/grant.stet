@@ -19,7 +19,7 @@ pub view GrantForm() {
       on.input={form.set_client(value)}
     />
     <button class="primary" disabled={not @is_ready}>
-      if form.draft.amended_id() is none { "Record as granted" } else { "Save the amendment" }
+      if form.draft.original_id() is none { "Record as granted" } else { "Save the amendment" }
     </button>
   </form>
 }

@@ -18,7 +18,12 @@ pub view Outcome() {
 
   <section id="outcome" tabindex="-1" aria-labelledby="verdict">
     if book.ledger is some(ledger) {
-      match decide(ledger, request, today.date.day_number(), amended_id: form.draft.amended_id()) {
+      match decide(
+        ledger,
+        request,
+        today.date.day_number(),
+        original_id: form.draft.original_id(),
+      ) {
         :quoted(fee) => <Quote request={request} price={form.draft.price(fee)}/>
         :refused(refusal) => <Refused request={request} refusal={refusal}/>
       }

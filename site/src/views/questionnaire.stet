@@ -27,7 +27,7 @@ pub view Questionnaire() {
   <section id="request" tabindex="-1" aria-label="The request">
     <header class="section-head">
       <h2 class="kicker">"The request"</h2>
-      if form.draft.amended_id() is not none {
+      if form.draft.original_id() is not none {
         <button class="link" on.click={form.cancel_amendment()}>"Cancel the amendment"</button>
       } else if form.answers != Answers {} {
         <button class="link" on.click={form.start_over()}>"Start over"</button>
