@@ -1,10 +1,11 @@
 // The request's own lane, with the free dates that are offered if it's refused.
+import ../rules/answers { start_of_year_1000 }
 import ../rules/period { Period }
 import ../rules/wording { date_range, day_count }
+import ../state/drag
 import ../state/form
 import ../state/today
 import ./commentary { offer_caption }
-import ./drag
 import ./marks { Bar, Caption }
 import ./scale { Scale }
 
@@ -46,11 +47,34 @@ view RequestRow(scale: Scale, period: Period) {
         aria-valuetext={date_range(period)}
         on.pointerdown={drag.begin(event, scale, period)}
         on.pointermove={drag.follow(event)}
-        on.pointerup={drag.finish()}
+        on.pointerup={let_go()}
         on.pointercancel={drag.cancel()}
-        on.keydown={drag.press_key(event, period)}
-        on.blur={drag.finish()}
+        on.keydown={press_key(event, period)}
+        on.blur={let_go()}
       />
     </div>
   </div>
+}
+
+fn let_go() {
+  if drag.dates is some(dates) { form.set_period(dates) }
+}
+
+fn press_key(event: KeyEvent, period: Period) {
+  if event.alt or event.ctrl or event.meta { return }
+  step = if event.shift { 7 } else { 1 }
+  match event.key {
+    "ArrowLeft" | "ArrowDown" => nudge(period, -step)
+    "ArrowRight" | "ArrowUp" => nudge(period, step)
+    "Escape" => drag.cancel()
+    else => return
+  }
+
+  event.prevent_default()
+}
+
+// In mid-drag a key moves the drag, so that Escape still brings back all that she had entered.
+fn nudge(period: Period, days: Int) {
+  moved = period.starting(max(period.first + days, start_of_year_1000)) else return
+  if drag.dates is none { form.set_period(moved) } else { drag.move_to(moved) }
 }

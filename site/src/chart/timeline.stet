@@ -3,10 +3,10 @@ import ../rules/ledger { Ledger }
 import ../rules/period { Period }
 import ../rules/rights { Use }
 import ../rules/verdict { decide }
+import ../state/drag
 import ../state/form
 import ../state/today
 import ./commentary { headline }
-import ./drag
 import ./lanes { Lane }
 import ./marks { Axis, Band, Legend }
 import ./request { RequestLane }
@@ -33,7 +33,7 @@ pub view Timeline(ledger: Ledger) {
     form.answers.period(),
     @being_amended.map(it => day_nearest_today(it.rights.period)),
   ]
-  live scale = drag.held_scale else scale_for(today.date, @periods.filter_map(it => it) + @offers)
+  live scale = drag.fixed_scale else scale_for(today.date, @periods.filter_map(it => it) + @offers)
   live out_of_view = ledger.licenses.count(it => not it.rights.period.overlaps(@scale.shown))
 
   <figure aria-label="Timeline of rights">

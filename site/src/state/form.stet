@@ -5,32 +5,34 @@ import ../rules/answers { Answers, Askable, Question }
 import ../rules/draft { Draft, amendment_to }
 import ../rules/ledger { License }
 import ../rules/rights { Placement, PrintRun, Region, Use }
+import ./drag
 
+// A request has three slots only because its parts were added one at a time, and a tab that's
+// reloaded into a new version has to find them. An amendment came later, and is one whole Draft.
 live saved_answers = storage.slot("answers", Answers {}, area: :session)
 live saved_client = storage.slot<Text>("client", "", area: :session)
 live saved_fee = storage.slot<Text>("agreed_fee", "", area: :session)
 
 // While there's an amendment, the slots above aren't touched, which is how they're set aside.
-live amendment = storage.slot<Draft?>("amendment", none, area: :session)
+live saved_amendment = storage.slot<Draft?>("amendment", none, area: :session)
 
-live kept = @amendment.value else Draft {
+// What a reload would bring back.
+live saved = @saved_amendment.value else Draft {
   answers: @saved_answers.value,
   client: @saved_client.value,
   agreed_fee: @saved_fee.value,
 }
 
-// The dates that she's trying by a drag. The page shows them, and what's kept stays as it was. Any
-// change to that ends the trial.
-pub var trial: Askable? = none
-
-pub live draft = if @trial is some(period) { @kept.with_period(period) } else { @kept }
+// What the page shows. It differs from `saved` only while a drag is on other dates.
+pub live draft = if drag.dates is some(dates) { @saved.with_period(dates) } else { @saved }
 pub live answers = @draft.answers
 pub var open: Question? = @answers.next_question()
 
-fn keep(take next: Draft) {
-  end_trial()
+// This ends any drag, so the drag's dates last only if they're in `next`.
+fn save(take next: Draft) {
+  drag.cancel()
   if next.original is not none {
-    @amendment.set(next)
+    @saved_amendment.set(next)
     return
   }
 
@@ -39,15 +41,21 @@ fn keep(take next: Draft) {
   @saved_client.set(next.client)
 }
 
+// She can type while a finger drags the bar. An answer or a fee is meant for the dates that she
+// sees, so these two build on `draft`, and save the drag's dates as well.
 fn change(make_change: fn(edit Answers)) {
   var next = copy @answers
   make_change(edit next)
-  keep(@draft.with_answers(next))
+  save(@draft.with_answers(next))
 }
 
-pub fn set_client(name: Str) { keep(Draft { ..@kept, client: name }) }
+pub fn set_agreed_fee(typed: Str) { save(Draft { ..@draft, agreed_fee: typed }) }
 
-pub fn set_agreed_fee(typed: Str) { keep(Draft { ..@draft, agreed_fee: typed }) }
+// These two build on `saved`, since a drag empties the agreed fee in `draft`. Neither a name nor
+// the dates that she has already should cost her that fee.
+pub fn set_client(name: Str) { save(Draft { ..@saved, client: name }) }
+
+pub fn set_period(period: Askable) { save(@saved.with_period(period)) }
 
 pub fn ask(question: Question) {
   @open = question
@@ -61,7 +69,7 @@ pub fn advance() {
 }
 
 pub fn start_over() {
-  keep(Draft {})
+  save(Draft {})
   advance()
 }
 
@@ -70,15 +78,15 @@ pub fn finish() { start_over() }
 
 // This drops an unfinished amendment, unless it's to the same license on the same terms.
 pub fn amend(license: License) {
-  if @draft.original != license { keep(amendment_to(license)) }
+  if @draft.original != license { save(amendment_to(license)) }
   @open = @answers.next_question()
   Window.focus("request")
   Window.scroll_to("request")
 }
 
 pub fn cancel_amendment() {
-  end_trial()
-  @amendment.set(none)
+  drag.cancel()
+  @saved_amendment.set(none)
   advance()
 }
 
@@ -116,9 +124,3 @@ pub fn set_worldwide(is_chosen: Bool) {
 pub fn set_first_day(date: Date?) { change(it => it.first_day = date) }
 
 pub fn set_last_day(date: Date?) { change(it => it.last_day = date) }
-
-pub fn set_period(period: Askable) { keep(@kept.with_period(period)) }
-
-pub fn try_period(period: Askable) { @trial = period }
-
-pub fn end_trial() { @trial = none }
