@@ -3,6 +3,7 @@ import ../rules/answers { Answers }
 import ../rules/ledger { Ledger }
 import ../rules/period { Day, Period }
 import ../rules/rights { Rights }
+import ../rules/verdict { Offer }
 import ../rules/wording { day_count, listed, short_date, territory_in_prose }
 
 // How a license stands toward the request. A period holds the days that the two share.
@@ -42,7 +43,7 @@ pub fn Standing.note(self, answers: Answers, held: Rights, today: Day) -> Note? 
   match self {
     :being_amended => note_amid(held.period, "As it stands")
     :clashes(days) => {
-      regions = territory_in_prose(held.territory.filter(it => answers.regions.has(it)))
+      regions = territory_in_prose(held.regions_among(answers.regions))
       note_amid(days, "Clashes for {day_count(days)} in {regions}")
     }
     :coexists(days) if answers.is_exclusive is none =>
@@ -59,11 +60,13 @@ pub fn Standing.note(self, answers: Answers, held: Rights, today: Day) -> Note? 
 
 fn note_amid(days: Period, text: Str) -> Note { Note { day: days.first + days.days() / 2, text } }
 
-// An offer that keeps the request's first day is of a last day.
-pub fn offer_caption(answers: Answers, offer: Period, today: Day) -> Text {
-  is_last_day = answers.period()?.first == offer.first
-  day = if is_last_day { offer.last } else { offer.first }
-  caption = "It would fit {if is_last_day { "through" } else { "from" }} {short_date(day)}"
+pub fn offer_caption(offer: Offer, today: Day) -> Text {
+  (word, day) = match offer {
+    :start(period) => ("from", period.first)
+    :last_day(period) => ("through", period.last)
+  }
+
+  caption = "It would fit {word} {short_date(day)}"
   if day < today { "{caption}, which is already past" } else { caption }
 }
 

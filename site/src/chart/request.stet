@@ -1,6 +1,7 @@
 // The request's own lane, with the free dates that are offered if it's refused.
 import ../rules/answers { start_of_year_1000 }
 import ../rules/period { Period }
+import ../rules/verdict { Offer }
 import ../rules/wording { date_range, day_count }
 import ../state/drag
 import ../state/form
@@ -9,7 +10,7 @@ import ./commentary { offer_caption }
 import ./marks { Bar, Caption }
 import ./scale { Scale }
 
-pub view RequestLane(scale: Scale, offers: [Period]) {
+pub view RequestLane(scale: Scale, offers: [Offer]) {
   <div class="request-lane">
     if form.answers.period() is some(period) {
       <RequestRow scale={scale} period={period}/>
@@ -18,10 +19,10 @@ pub view RequestLane(scale: Scale, offers: [Period]) {
     }
     for i, offer in offers key i {
       <div class="offer">
-        <Caption scale={scale} period={offer}>
-          <em>{offer_caption(form.answers, offer, today.date.day_number())}</em>
+        <Caption scale={scale} period={offer.period()}>
+          <em>{offer_caption(offer, today.date.day_number())}</em>
         </Caption>
-        <div class="track"><Bar scale={scale} period={offer} is_exclusive={false}/></div>
+        <div class="track"><Bar scale={scale} period={offer.period()} is_exclusive={false}/></div>
       </div>
     }
   </div>

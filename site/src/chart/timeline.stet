@@ -2,7 +2,7 @@
 import ../rules/ledger { Ledger }
 import ../rules/period { Period }
 import ../rules/rights { Use }
-import ../rules/verdict { decide }
+import ../state/decision
 import ../state/drag
 import ../state/form
 import ../state/today
@@ -12,14 +12,6 @@ import ./marks { Axis, Band, Legend }
 import ./request { RequestLane }
 import ./scale { scale_for }
 
-// The free periods to draw under a request that's refused.
-fn free_periods(ledger: Ledger) -> List<Period> {
-  request = form.answers.request() else return []
-  verdict = decide(ledger, request, today.date.day_number(), original_id: form.draft.original_id())
-  :refused(refusal) = verdict else return []
-  [refusal.shorter, refusal.sooner, refusal.later].filter_map(it => it)
-}
-
 // One day is enough to keep the license that she's amending in view, however long it is.
 fn day_nearest_today(period: Period) -> Period {
   day = today.date.day_number().clamp(period.first, period.last)
@@ -27,13 +19,14 @@ fn day_nearest_today(period: Period) -> Period {
 }
 
 pub view Timeline(ledger: Ledger) {
-  live offers = free_periods(ledger)
+  live offers = if decision.verdict is some(:refused(refusal)) { refusal.offers() } else { [] }
   live being_amended = if form.draft.original_id() is some(id) { ledger.find(id) } else { none }
   live periods = [
     form.answers.period(),
     @being_amended.map(it => day_nearest_today(it.rights.period)),
   ]
-  live scale = drag.fixed_scale else scale_for(today.date, @periods.filter_map(it => it) + @offers)
+  live to_fit = @periods.filter_map(it => it) + @offers.map(offer => offer.period())
+  live scale = drag.fixed_scale else scale_for(today.date, @to_fit)
   live out_of_view = ledger.licenses.count(it => not it.rights.period.overlaps(@scale.shown))
 
   <figure aria-label="Timeline of rights">

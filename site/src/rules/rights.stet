@@ -46,6 +46,11 @@ pub fn Rights.use(self) -> Use {
   }
 }
 
+// Those of these regions that the rights cover.
+pub fn Rights.regions_among(self, regions: [Region]) -> List<Region> {
+  @territory.filter(region => regions.has(region))
+}
+
 // Whether the holder may publish the picture in this way, in this place, on this day.
 pub spec fn Rights.allows(self, use: Use, region: Region, day: Day) -> Bool {
   is_that_use = if use == :editorial { @usage is :editorial(_) } else { @usage is :advertising(_) }

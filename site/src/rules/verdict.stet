@@ -11,6 +11,23 @@ import ./rights { Rights }
 // and runs from the first day that was asked for to the latest last day that's free.
 pub data Refusal { clashes: List<License>, later: Period?, sooner: Period?, shorter: Period? }
 
+// Free dates, which give the request another start or an earlier last day.
+pub type Offer = start(Period) | last_day(Period)
+
+pub fn Offer.period(self) -> Period {
+  match self {
+    :start(period) | :last_day(period) => period
+  }
+}
+
+pub fn Refusal.offers(self) -> List<Offer> {
+  var offers = List<Offer>()
+  if @shorter is some(period) { offers.push(:last_day(period)) }
+  if @sooner is some(period) { offers.push(:start(period)) }
+  if @later is some(period) { offers.push(:start(period)) }
+  offers
+}
+
 pub type Verdict = quoted(Fee) | refused(Refusal)
 
 pub fn decide(ledger: Ledger, request: Rights, today: Day, original_id: Str? = none) -> Verdict {

@@ -58,6 +58,18 @@ test "the starts that an amendment is offered may be on its own days" {
   expect aster is :refused(refusal) and refusal.later?.first == day("2027-09-01")
 }
 
+test "each offer says whether it's of a start or a last day" {
+  ledger = ledger_of([exclusive("2027-06-08", "2027-06-10"), exclusive("2027-06-11", "2027-06-30")])
+  longer = exclusive("2027-06-08", "2027-06-11")
+  :refused(refusal) =
+    decide(ledger, longer, day("2027-06-01"), original_id: "0") else panic("it was quoted")
+  expect refusal.offers() == [
+    :last_day(dates("2027-06-08", "2027-06-10")),
+    :start(dates("2027-06-01", "2027-06-04")),
+    :start(dates("2027-07-01", "2027-07-04")),
+  ]
+}
+
 test "a new request isn't offered a last day" {
   expect verdict_on("2027-12-01", "2028-03-31") is :refused(refusal) and refusal.shorter is none
 }

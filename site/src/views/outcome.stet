@@ -4,9 +4,9 @@ import ../rules/period { Day, Period }
 import ../rules/price { Price }
 import ../rules/quote
 import ../rules/rights { Rights }
-import ../rules/verdict { Refusal, decide }
+import ../rules/verdict { Refusal }
 import ../rules/wording { date_range, day_count, dollars, long_date }
-import ../state/book
+import ../state/decision
 import ../state/form
 import ../state/today
 import ./grant { GrantForm }
@@ -17,18 +17,10 @@ pub view Outcome() {
   request = form.answers.request() else return
 
   <section id="outcome" tabindex="-1" aria-labelledby="verdict">
-    if book.ledger is some(ledger) {
-      match decide(
-        ledger,
-        request,
-        today.date.day_number(),
-        original_id: form.draft.original_id(),
-      ) {
-        :quoted(fee) => <Quote request={request} price={form.draft.price(fee)}/>
-        :refused(refusal) => <Refused request={request} refusal={refusal}/>
-      }
-    } else {
-      <Unchecked/>
+    match decision.verdict {
+      some(:quoted(fee)) => <Quote request={request} price={form.draft.price(fee)}/>
+      some(:refused(refusal)) => <Refused request={request} refusal={refusal}/>
+      none => <Unchecked/>
     }
   </section>
 }
@@ -142,7 +134,7 @@ view PastWarning(day: Day) {
 view Clash(request: Rights, license: License) {
   held = license.rights
   shared = held.period.shared_with(request.period) else panic("a clash shares a day")
-  regions = wording.territory_in_prose(held.territory.filter(it => request.territory.has(it)))
+  regions = wording.territory_in_prose(held.regions_among(request.territory))
   kind = wording.exclusivity_label(held.is_exclusive).lower_ascii()
 
   <p class="prose clash-reason">
