@@ -74,6 +74,7 @@ pub spec fn renews(renewal: License, license: License) -> Bool {
 pub fn add_renewal(edit ledger: Ledger, id: Str, new_id: Str) -> License {
   spec held = old ledger.licenses
   spec found = old ledger.find(id)
+  claim never panics
   claim if fails { identical(ledger, old ledger) } else { ledger.licenses == held + [result] }
   claim if succeeds {
     found is some(renewed)
@@ -108,15 +109,19 @@ pub fn add_renewal(edit ledger: Ledger, id: Str, new_id: Str) -> License {
   renewal = renewal_of(license, new_id) else fail NotRenewed.too_late
   period = renewal.rights.period
 
-  // This comes first, since an exclusive would also clash with its earlier renewal.
+  // Several reasons may apply, and she's given the first. An earlier renewal comes ahead of the
+  // others, since it's also held already, and clashes too if it's exclusive.
   if ledger.licenses.any(it => is_same_deal(it, renewal)) {
     fail NotRenewed.already_renewed(period)
   }
 
-  var next = copy ledger
-  next.grant(renewal) catch taken { fail NotRenewed.taken(period, taken.clashes) }
+  // A clash comes next, since it would refuse these rights even if she recorded them by hand.
+  clashes = ledger.clashes(renewal.rights)
+  if not clashes.is_empty() { fail NotRenewed.taken(period, clashes) }
+
   owned = ledger.licenses.filter(it => sells_twice(it, renewal))
   if not owned.is_empty() { fail NotRenewed.already_held(period, owned) }
-  ledger = next
+
+  ledger.grant(renewal) catch _ { panic("nothing clashes with it") }
   renewal
 }
