@@ -1,5 +1,4 @@
 // The request's own lane, with the free dates that are offered if it's refused.
-import ../rules/answers { start_of_year_1000 }
 import ../rules/period { Period }
 import ../rules/verdict { Offer }
 import ../rules/wording { date_range, day_count }
@@ -76,6 +75,6 @@ fn press_key(event: KeyEvent, period: Period) {
 
 // In mid-drag a key moves the drag, so that Escape still brings back all that she had entered.
 fn nudge(period: Period, days: Int) {
-  moved = period.starting(max(period.first + days, start_of_year_1000)) else return
+  moved = period.moved_by(days) else return
   if drag.dates is none { form.set_period(moved) } else { drag.move_to(moved) }
 }

@@ -1,7 +1,6 @@
 // The chart's axis: which days it shows, and how far across each one is.
 import time { Date }
-import ../rules/answers { Askable, start_of_year_1000 }
-import ../rules/period { Day, Period, end_of_calendar }
+import ../rules/period { Askable, Day, Period, end_of_calendar }
 import ../rules/wording { short_month }
 
 const months_back = 3
@@ -45,14 +44,13 @@ pub fn Scale.extent(self, period: Period) -> Extent? {
   Extent { left: @percent(part.first), width: @percent(part.last + 1) - @percent(part.first) }
 }
 
-// Moves a period that's in view by a fraction of the chart's width, and stops it at either edge,
-// or at January 1, 1000.
+// Moves a period that's in view by a fraction of the chart's width, and stops it at either edge.
 pub fn Scale.slid(self, period: Askable, fraction: F64) -> Askable {
   claim result.days() == period.days()
 
-  (back, ahead) = (max(@shown.first, start_of_year_1000) - period.first, @shown.last - period.last)
+  (back, ahead) = (@shown.first - period.first, @shown.last - period.last)
   days = (fraction * F64(@shown.days())).round().to_int_clamped(back, ahead)
-  Period { first: period.first + days, last: period.last + days }
+  period.moved_by(days) else panic("the axis ends within the calendar")
 }
 
 pub fn Scale.ticks(self) -> List<Tick> {

@@ -2,14 +2,8 @@
 import json { Json }
 import time { Date }
 import ./fee { fee_for }
-import ./period { Day, Period, between }
+import ./period { Period, between, start_of_year_1000 }
 import ./rights { Placement, PrintRun, Region, Rights, Territory, Usage, Use }
-
-// Earlier dates count as half typed.
-pub const start_of_year_1000: Day = -354_285
-
-// Dates that her request can be moved to, since it still has dates afterward.
-pub type Askable = Period where it.first >= start_of_year_1000
 
 pub table Question | label: Str    | prompt: Str {
   use              | "Use"         | "How will the picture be used?"
@@ -69,14 +63,15 @@ pub fn Answers.usage(self) -> Usage? {
   }
 }
 
-fn has_short_year(day: Date?) -> Bool { day is some(date) and date.year < 1000 }
+fn has_short_year(day: Date?) -> Bool {
+  day is some(date) and date.day_number() < start_of_year_1000
+}
 
 pub fn Answers.date_problem(self) -> DateProblem? {
   claim (result == :short_year)
     == (@first_day is some(first) and first.year < 1000
       or @last_day is some(last) and last.year < 1000)
 
-  // A date field reads a half-typed 2027 as the year 2, 20 or 202.
   if has_short_year(@first_day) or has_short_year(@last_day) { return :short_year }
   (some(first), some(last)) = (@first_day, @last_day) else return :missing
   if last < first { :backwards } else { none }

@@ -1,6 +1,4 @@
-import ./examples { date, dates, day, exclusive }
-
-expect start_of_year_1000 == day("1000-01-01")
+import ./examples { date, dates, exclusive }
 
 test "each use leads to its own question, and both lead on to territory" {
   expect Answers {}.next_question() == :use

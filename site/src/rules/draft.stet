@@ -1,9 +1,10 @@
 // All that she has entered toward a license, and the license that it makes.
 import json { Json }
 import unicode
-import ./answers { Answers, Askable, answers_for }
+import ./answers { Answers, answers_for }
 import ./fee { Fee, fee_for }
 import ./ledger { License }
+import ./period { Askable }
 import ./price { Entry, Price, price_for, read_entry }
 import ./quote
 import ./rights { Region, Rights }

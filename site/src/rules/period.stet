@@ -4,12 +4,20 @@ import time { Date }
 
 pub type Day = time.DayNumber
 
+// The earliest day that she can ask for. A date field reads a half-typed 2027 as the year 2, 20 or
+// 202, so an earlier day counts as unfinished. Whatever moves her request has to stop here too, or
+// it would leave her with no dates.
+pub const start_of_year_1000: Day = -354_285
+
 // December 31, 9999.
 pub const end_of_calendar: Day = 2_932_896
 
 // A period includes both its first day and its last.
 pub data Period { first: Day, last: Day } where first <= last
 pub Period is Json
+
+// Dates that her request can be moved to.
+pub type Askable = Period where it.first >= start_of_year_1000
 
 pub fn Period.days(self) -> Int { @last - @first + 1 }
 
@@ -36,6 +44,11 @@ pub fn Period.starting(self, start: Int) -> Period? {
 
   first = try Day.of(start)
   Period { first, last: try Day.of(first + @days() - 1) }
+}
+
+// Moves by some days, and stops at January 1, 1000. It's none if it would end after the calendar.
+pub fn Period.moved_by(self, days: Int) -> Askable? {
+  try @starting(max(@first + days, start_of_year_1000))
 }
 
 spec fn month_number(date: Date) -> Int { date.year * 12 + date.month }

@@ -1,5 +1,6 @@
 import ./examples { date, dates, day }
 
+expect start_of_year_1000 == day("1000-01-01")
 expect dates("2027-03-01", "2027-03-01").days() == 1
 expect dates("2028-01-01", "2028-12-31").days() == 366
 expect between(date("2027-03-02"), date("2027-03-01")) is none

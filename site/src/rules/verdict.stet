@@ -1,9 +1,9 @@
 // The answer to a complete request: a fee, or a refusal with the dates that would work.
-import ./answers { Answers, start_of_year_1000 }
+import ./answers { Answers }
 import ./fee { Fee, fee_for }
 import ./free_start { earliest_free, free_part, is_free, is_free_through }
 import ./ledger { Ledger, License }
-import ./period { Day, Period }
+import ./period { Day, Period, start_of_year_1000 }
 import ./rights { Rights }
 
 // `later` is the earliest free period from the start that was asked for. `sooner` is the earliest

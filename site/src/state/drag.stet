@@ -2,7 +2,7 @@
 // nothing here can save them, so a drag that's given up has nothing to put back.
 import page
 import ../chart/scale { Scale }
-import ../rules/answers { Askable }
+import ../rules/period { Askable }
 
 // A click often slips by a few pixels, and each of them may be many days.
 const pixels_to_start = 4.0

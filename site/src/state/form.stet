@@ -1,9 +1,10 @@
 // What she has entered, and the question that's open. Each tab has its own, which outlast a reload.
 import storage
 import time { Date }
-import ../rules/answers { Answers, Askable, Question }
+import ../rules/answers { Answers, Question }
 import ../rules/draft { Draft, amendment_to }
 import ../rules/ledger { License }
+import ../rules/period { Askable }
 import ../rules/rights { Placement, PrintRun, Region, Use }
 import ./drag
 

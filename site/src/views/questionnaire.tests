@@ -68,6 +68,12 @@ test "a year that's half typed is explained, and isn't quoted" {
   expect tab.is_visible("Give the year in full.") and tab.count(css("#outcome")) == 0
 }
 
+test "a date field offers the years from 1000 to 9999" {
+  tab = open_at_dates()
+  field = each("First day", "Last day")
+  expect tab.attribute(field, "min") == "1000-01-01" and tab.attribute(field, "max") == "9999-12-31"
+}
+
 fn days_shown(tab: BrowserTab) -> (Text, Text) { (tab.value("First day"), tab.value("Last day")) }
 
 fn type_keys(tab: BrowserTab, field: Str, keys: Str) {

@@ -1,8 +1,8 @@
 // The controls that answer each question.
 import time { Date }
-import ../rules/answers { Askable, Question }
+import ../rules/answers { Question }
 import ../rules/fee
-import ../rules/period { months_from }
+import ../rules/period { Askable, end_of_calendar, months_from, start_of_year_1000 }
 import ../rules/rights { Placement, PrintRun, Region, Usage, Use }
 import ../rules/wording
 import ../state/form
@@ -188,8 +188,8 @@ view DateField(label: Str, date: Date?, on.enter: Date?) {
     {label}
     <input
       type="date"
-      min="1000-01-01"
-      max="9999-12-31"
+      min="{Date.from_day_number(start_of_year_1000)}"
+      max="{Date.from_day_number(end_of_calendar)}"
       value={edit @typed}
       on.input={on.enter(Date.parse(@typed))}
     />
