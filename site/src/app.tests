@@ -1,9 +1,39 @@
-import test_tabs { css, open_tab }
+import test_tabs { css, open_blank_tab, open_tab, wait }
 import ./views/steps {
-  amend, ask_for_billboards, grant_to, open_amending, sums_shown, toggle_regions,
+  amend, answer_up_to_dates, ask_for_billboards, grant_to, open_amending, rows, sums_shown,
+  toggle_regions,
 }
 
 with test_tabs
+
+// The visits are on March 1, 2027, on the last day of a long month, and on a leap day.
+test "README.md's example runs as shown on a first visit" {
+  (days_later, free_start) =
+    each((0, "September 1, 2027"), (183, "February 1, 2028"), (365, "August 1, 2028"))
+  tab = open_blank_tab()
+  wait(24h * days_later)
+  tab.visit("/")
+  answer_up_to_dates(tab, "Billboards and transit", "Latin America")
+  for control in ["3 months", "Continue", "Exclusive"] { tab.click(control) }
+  expect tab.texts(css("#verdict, #outcome dl > div")) == [
+    "Clear to license",
+    "Billboards and transit base rate $2,600",
+    "1 region included $0",
+    "Up to 3 months +25% $650",
+    "Exclusive +100% $3,250",
+    "Fee $6,500",
+  ]
+
+  toggle_regions(tab, ["US & Canada"])
+  expect tab.texts(css("#verdict, .clash-reason strong, .free-start"))
+    == ["Refused for these dates", "Halden Outdoor", free_start]
+  expect tab.has_text(css(".clash-reason"), "holds exclusive advertising rights in the US & Canada")
+
+  tab.click("Quote from that day")
+  expect sums_shown(tab) == ["Fee $7,800"]
+  grant_to(tab, "Pier Coffee")
+  expect rows(tab).size == 7
+}
 
 test "nothing spills off the screen, even with a long name and many clashes" {
   set_time_limit(120s)
